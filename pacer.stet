@@ -1,0 +1,1 @@
+// Decides which auctions a campaign enters, so that its budget lasts the day.
