@@ -6,6 +6,9 @@ must not panic
 // An amount in the server's smallest unit, such as millionths of a dollar.
 pub type Money = Int where it >= 0
 
+// A time on the server's clock, or a length of time.
+pub type Milliseconds = Int where it >= 0
+
 // The server's name for an auction.
 pub type AuctionId = u64
 
@@ -20,40 +23,124 @@ pub type Receipt =
   | bad_price        // The price is negative or above the bid, which stays open.
   | unknown_auction  // No bid was placed in this auction.
 
-pub fn Standing.spent(self) -> Money {
-  if self is :won(price) { price } else { 0 }
+pub data Entry { placed_at: Milliseconds, standing: Standing }
+
+pub fn Entry.spent(self) -> Money {
+  if @standing is :won(price) { price } else { 0 }
 }
 
-pub fn Standing.reserved(self) -> Money {
-  if self is :open(amount) { amount } else { 0 }
+pub fn Entry.reserved(self) -> Money {
+  if @standing is :open(amount) { amount } else { 0 }
+}
+
+// The money that the bids placed from `first` to `last` have spent or may yet spend.
+pub spec fn committed_between(bids: [Entry], first: Int, last: Int) -> Int {
+  bids.sum(bid => if first <= bid.placed_at <= last { bid.spent() + bid.reserved() } else { 0 })
 }
 
 pub type Ledger {
   pub readonly budget: Money,
+  pub readonly max_per_window: Money,
+  pub readonly window: Milliseconds,
   pub readonly spent: Money = 0,
   pub readonly reserved: Money = 0,
-  // Answered bids stay, so that a repeated notice is recognized however late it comes.
-  pub readonly bids: Map<AuctionId, Standing> = Map(),
-}
+  // The latest time that the ledger was told of.
+  pub readonly clock: Milliseconds = 0,
+  // These are in the order they were placed. Answered bids stay, so that a repeated notice is
+  // recognized however late it comes.
+  pub readonly bids: Map<AuctionId, Entry> = Map(),
+  // The bids from this position on are in the window that ends at `clock`, and hold `recent`.
+  first_recent: Size = 0,
+  recent: Money = 0,
+} where window > 0
   // **Budget.** The totals are those of the bids, and together they fit the budget.
   claim @spent + @reserved <= @budget
   claim @spent == @bids.values().sum(bid => bid.spent())
   claim @reserved == @bids.values().sum(bid => bid.reserved())
-  claim every method { @budget == old @budget }
 
-pub fn Ledger.new(budget: Money) -> Ledger { Ledger { budget } }
+  // **Rate.** No window holds more than the maximum, wherever it starts.
+  claim every start: Int {
+    committed_between(@bids.values(), start, start + @window - 1) <= @max_per_window
+  }
 
-pub fn Ledger.standing(self, auction: AuctionId) -> Standing? { try @bids.get(auction) }
+  claim @recent == committed_between(@bids.values(), @clock - @window + 1, @clock)
+  claim @recent <= @max_per_window, @first_recent <= @bids.size
+  claim every i, bid in @bids.values() {
+    bid.placed_at <= @clock and (i >= @first_recent) == (bid.placed_at > @clock - @window)
+  }
+
+  claim every i, bid in @bids.values() {
+    every earlier in 0..i { @bids.values()[earlier].placed_at <= bid.placed_at }
+  }
+
+  claim every method {
+    @budget == old @budget and @max_per_window == old @max_per_window and @window == old @window
+  }
+
+pub fn Ledger.new(budget: Money, max_per_window: Money, window: Milliseconds) -> Ledger {
+  require window > 0
+
+  Ledger { budget, max_per_window, window }
+}
+
+pub fn Ledger.standing(self, auction: AuctionId) -> Standing? { @bids.get(auction)?.standing }
 
 // Returns the money that's neither spent nor reserved.
 pub fn Ledger.available(self) -> Money { @budget - @spent - @reserved }
 
-// Sets money aside for a new bid.
-pub fn Ledger.reserve(edit self, auction: AuctionId, amount: Money) {
-  proved require not @bids.has(auction), amount <= @available()
+// Returns the largest bid that the maximum rate allows at the ledger's time.
+pub fn Ledger.rate_room(self) -> Money {
+  claim result == @max_per_window - committed_between(@bids.values(), @clock - @window + 1, @clock)
 
-  @bids[auction] = :open(amount)
+  @max_per_window - @recent
+}
+
+// Moves the clock forward to `now`. An earlier time is ignored, so that setting the server's clock
+// back can't open a window a second time.
+pub fn Ledger.advance(edit self, now: Milliseconds) {
+  claim @clock == max(old @clock, now)
+  claim identical(@bids, old @bids), @spent == old @spent, @reserved == old @reserved
+
+  if now <= @clock { return }
+
+  proof window_is_tail(@bids.values(), @first_recent, @clock - @window + 1, @clock)
+  var first = @first_recent, recent = @recent
+  while first < @bids.size and @bids.value_at(first).placed_at <= now - @window {
+    invariant @first_recent <= first <= @bids.size and recent <= @recent
+    invariant recent == @bids.values()[first..].sum(bid => bid.spent() + bid.reserved())
+    invariant every i in 0..first { @bids.values()[i].placed_at <= now - @window }
+    decreases @bids.size - first
+
+    recent -= @bids.value_at(first).spent() + @bids.value_at(first).reserved()
+    first += 1
+  }
+
+  proof window_is_tail(@bids.values(), first, now - @window + 1, now)
+  (@clock, @first_recent, @recent) = (now, first, recent)
+}
+
+proof fn window_is_tail(bids: [Entry], from: Int, first: Int, last: Int) {
+  require 0 <= from <= bids.size
+  require every i, bid in bids { (i >= from) == (first <= bid.placed_at <= last) }
+
+  claim committed_between(bids, first, last)
+    == bids[from..].sum(bid => bid.spent() + bid.reserved())
+}
+
+// Sets money aside for a new bid, at the ledger's time.
+pub fn Ledger.reserve(edit self, auction: AuctionId, amount: Money) {
+  proved require not @bids.has(auction), amount <= @available(), amount <= @rate_room()
+
+  claim @bids.get(auction) == Entry { placed_at: @clock, standing: :open(amount) }
+  claim every other: AuctionId {
+    other == auction or @bids.get(other) == (old @bids).get(other)
+  }
+
+  claim @reserved == old @reserved + amount, @spent == old @spent, @clock == old @clock
+
+  @bids[auction] = Entry { placed_at: @clock, standing: :open(amount) }
   @reserved += amount
+  @recent += amount
 }
 
 // Charges a won bid its price, and frees the rest of its reservation.
@@ -76,9 +163,7 @@ pub fn Ledger.record_win(edit self, auction: AuctionId, price: Int) -> Receipt {
   match @standing(auction) else return :unknown_auction {
     :open(amount) => {
       if not 0 <= price <= amount { return :bad_price }
-      @bids[auction] = :won(price)
-      @reserved -= amount
-      @spent += price
+      @close(auction, :won(price))
       :accepted
     }
     :won(paid) if paid == price => :repeated
@@ -102,12 +187,26 @@ pub fn Ledger.record_loss(edit self, auction: AuctionId) -> Receipt {
   }
 
   match @standing(auction) else return :unknown_auction {
-    :open(amount) => {
-      @bids[auction] = :lost
-      @reserved -= amount
+    :open(_) => {
+      @close(auction, :lost)
       :accepted
     }
     :lost => :repeated
     :won(_) => :conflicting
   }
+}
+
+fn Ledger.close(edit self, auction: AuctionId, outcome: Standing) {
+  proved require @standing(auction) is some(:open(amount))
+    and (outcome is :lost or (outcome is :won(price) and price <= amount))
+
+  open = @bids[auction]
+  closed = Entry { placed_at: open.placed_at, standing: outcome }
+  @bids[auction] = closed
+  @reserved -= open.reserved()
+  @spent += closed.spent()
+
+  // The refund goes to the window that the bid was placed in. Crediting an old bid's to the current
+  // window would let a backlog of losses lift the rate limit.
+  if open.placed_at > @clock - @window { @recent -= open.reserved() - closed.spent() }
 }

@@ -1,5 +1,5 @@
 fn with_open_bid() -> Ledger {
-  var ledger = Ledger.new(100)
+  var ledger = Ledger.new(100, 100, 10)
   ledger.reserve(1, 60)
   ledger
 }
@@ -39,4 +39,37 @@ test "a notice for an auction that wasn't entered changes nothing" {
   expect ledger.record_win(2, 10) == :unknown_auction
   expect ledger.record_loss(2) == :unknown_auction
   expect ledger == with_open_bid()
+}
+
+test "a bid counts toward the rate for exactly one window" {
+  var ledger = Ledger.new(1000, 100, 10)
+  ledger.advance(5)
+  ledger.reserve(1, 60)
+  ledger.advance(14)
+  expect ledger.rate_room() == 40
+  ledger.advance(15)
+  expect ledger.rate_room() == 100
+}
+
+test "an idle stretch doesn't save up rate" {
+  var ledger = Ledger.new(1000, 100, 10)
+  ledger.advance(each(1_000_000, Int.max_value()))
+  expect ledger.rate_room() == 100
+}
+
+test "a refund only frees rate in its own bid's window" {
+  var ledger = Ledger.new(1000, 100, 10)
+  ledger.reserve(1, 100)
+  ledger.advance(10)
+  ledger.reserve(2, 100)
+  expect ledger.record_loss(1) == :accepted and ledger.rate_room() == 0
+  expect ledger.record_win(2, 70) == :accepted and ledger.rate_room() == 30
+}
+
+test "a clock that's set back doesn't open a window again" {
+  var ledger = Ledger.new(1000, 100, 10)
+  ledger.advance(50)
+  ledger.reserve(1, 100)
+  ledger.advance(0)
+  expect ledger.rate_room() == 0 and ledger.clock == 50
 }
