@@ -1,0 +1,75 @@
+// Spreads a budget over a day in proportion to the traffic that's expected.
+
+must not panic
+
+import ./ledger { Milliseconds, Money }
+
+pub type Curve {
+  pub readonly starts_at: Milliseconds,
+  pub readonly ends_at: Milliseconds,
+  // The money that's due at the start of each slot, and last at the end of the day.
+  pub readonly marks: List<Money>,
+} where starts_at < ends_at and marks.size >= 2
+  claim @marks[0] == 0
+  claim every i in 0..@marks.size {
+    every earlier in 0..i { @marks[earlier] <= @marks[i] }
+  }
+
+// `traffic` has a weight for each of the day's equal slots. Returns none if one is negative, or
+// if their total is zero or overflows.
+pub fn Curve.new(
+  budget: Money,
+  traffic: [Int],
+  starts_at: Milliseconds,
+  ends_at: Milliseconds,
+) -> Curve? {
+  require starts_at < ends_at
+
+  claim (result is none)
+    == (traffic.any(weight => weight < 0) or not 0 < traffic.sum() <= Int.max_value())
+  claim if result is some(curve) {
+    curve.starts_at == starts_at
+      and curve.ends_at == ends_at
+      and curve.marks.size == traffic.size + 1
+      and curve.budget() == budget
+      and every i, mark in curve.marks { mark == budget * traffic[..i].sum() / traffic.sum() }
+  }
+
+  if traffic.any(weight => weight < 0) { return none }
+  total = try Int.of(traffic.sum(weight => i128(weight)))
+  if total == 0 { return none }
+
+  var marks: List<Money> = [0], so_far: i128 = 0
+  for weight in traffic {
+    so_far += weight
+    marks.push(Int(so_far * budget / total))
+  }
+
+  Curve { starts_at, ends_at, marks }
+}
+
+pub fn Curve.budget(self) -> Money { @marks[@marks.size - 1] }
+
+// Returns the money that should have been spent by `time`. It grows evenly within a slot.
+pub fn Curve.due_by(self, time: Int) -> Money {
+  claim result <= @budget()
+  claim if time <= @starts_at { result == 0 }
+  claim if time >= @ends_at { result == @budget() }
+
+  // No slot's money is due before the slot starts, and all of it is due once the slot is over.
+  claim every slot, mark in @marks {
+    (result <= mark or (time - @starts_at) * (@marks.size - 1) > slot * (@ends_at - @starts_at))
+      and (result >= mark
+        or (time - @starts_at) * (@marks.size - 1) < slot * (@ends_at - @starts_at))
+  }
+
+  if time <= @starts_at { return 0 }
+  if time >= @ends_at { return @budget() }
+
+  // Slots needn't be a whole number of milliseconds, so this counts in units that make them `day`
+  // long.
+  day = @ends_at - @starts_at
+  position = i128(time - @starts_at) * (@marks.size - 1)
+  slot = Int(position / day)
+  @marks[slot] + Int(position % day * (@marks[slot + 1] - @marks[slot]) / day)
+}
