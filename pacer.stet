@@ -1,1 +1,193 @@
 // Decides which auctions a campaign enters, so that its budget lasts the day.
+//
+// The exports take plain numbers and check them, since a broken `where` would abort the C++ server.
+
+must not panic
+
+import ./curve { Curve }
+import ./ledger { AuctionId, Ledger, Milliseconds, Money, Receipt, committed_between }
+
+// One campaign's settings for one day. Money is in whole units of the server's choosing.
+pub data Campaign {
+  budget: Int,
+  // The cap on any one bid.
+  max_bid: Int,
+  // The maximum spending rate: the bids of any `window_ms` cost at most `max_per_window`.
+  max_per_window: Int,
+  window_ms: Int,
+  // The day includes its start and not its end.
+  starts_at_ms: Int,
+  ends_at_ms: Int,
+  // The expected traffic in each of the day's equal slots, on any scale.
+  traffic: List<Int>,
+  // How far ahead of the curve money may be committed.
+  lead_ms: Int,
+}
+
+pub type BadCampaign =
+  | budget   // It's negative.
+  | max_bid  // It isn't positive.
+  | rate     // `max_per_window` or `window_ms` isn't positive.
+  | day      // It starts before time 0, or doesn't end after it starts.
+  | traffic  // A weight is negative, or their total is zero or overflows.
+  | lead     // It isn't positive.
+
+pub data Bid { amount: Money, placed_at_ms: Milliseconds }
+
+// Why an opportunity got no bid. The first of these that applies is given.
+pub type Pass =
+  | outside_day
+  | already_entered  // This auction has had a bid.
+  | low_value
+  | out_of_budget  // All of it is spent or reserved.
+  | ahead_of_curve
+  | at_max_rate
+
+pub type Decision = bid(Bid) | pass(Pass)
+
+pub data Totals { spent: Money, reserved: Money, available: Money }
+
+// Paces one campaign for one day. Calls that edit it must not overlap with any other call on it.
+pub type Pacer { ledger: Ledger, curve: Curve, max_bid: Money, lead: Milliseconds }
+  claim @curve.budget() == @ledger.budget, @max_bid > 0, @ledger.max_per_window > 0
+  // The settings never change.
+  claim every method {
+    identical(@curve, old @curve)
+      and @max_bid == old @max_bid
+      and @lead == old @lead
+      and @ledger.max_per_window == old @ledger.max_per_window
+      and @ledger.window == old @ledger.window
+  }
+
+export fn Pacer.new(campaign: Campaign) -> Pacer fails BadCampaign {
+  claim if succeeds {
+    result.ledger.budget == campaign.budget
+      and result.ledger.max_per_window == campaign.max_per_window
+      and result.ledger.window == campaign.window_ms
+      and result.ledger.bids.is_empty()
+      and result.max_bid == campaign.max_bid
+      and result.lead == campaign.lead_ms
+      and Curve.new(campaign.budget, campaign.traffic, campaign.starts_at_ms, campaign.ends_at_ms)
+        == result.curve
+  }
+
+  if campaign.budget < 0 { fail :budget }
+  if campaign.max_bid <= 0 { fail :max_bid }
+  if campaign.max_per_window <= 0 or campaign.window_ms <= 0 { fail :rate }
+  if not 0 <= campaign.starts_at_ms < campaign.ends_at_ms { fail :day }
+  if campaign.lead_ms <= 0 { fail :lead }
+
+  curve = Curve.new(campaign.budget, campaign.traffic, campaign.starts_at_ms, campaign.ends_at_ms)
+    else fail :traffic
+  ledger = Ledger.new(campaign.budget, campaign.max_per_window, campaign.window_ms)
+  Pacer { ledger, curve, max_bid: campaign.max_bid, lead: campaign.lead_ms }
+}
+
+// Decides on an auction that's worth `value` to the campaign. A bid's amount stays reserved until
+// its win or loss is recorded, so record a loss for a bid that couldn't be sent.
+export fn Pacer.offer(edit self, auction: AuctionId, value: Int, now_ms: Int) -> Decision {
+  spec before = old @ledger
+  spec time = max(now_ms, before.clock)
+  spec capped = min(min(value, old @max_bid), min(before.max_per_window, before.available()))
+
+  // **Value.** A bid is within the value and the cap, and is reserved in full.
+  claim if result is :bid(bid) {
+    0 < bid.amount <= value
+      and bid.amount <= @max_bid
+      and bid.amount == capped
+      and @ledger.reserved == before.reserved + bid.amount
+      and @ledger.bids.get(auction) is some(entry)
+      and entry.standing == :open(bid.amount)
+      and entry.placed_at == bid.placed_at_ms == time
+  } else {
+    identical(@ledger.bids, before.bids)
+  }
+
+  // **Curve.** A bid never takes the campaign further ahead than its lead.
+  claim if result is :bid(_) {
+    @ledger.spent + @ledger.reserved <= @curve.due_by(min(time + @lead, @curve.ends_at))
+  }
+
+  // **No idle budget.** There's a bid exactly when every limit allows it.
+  claim (result is :bid(_))
+    == (@curve.starts_at <= now_ms < @curve.ends_at
+      and not before.bids.has(auction)
+      and capped > 0
+      and before.spent + before.reserved + capped
+        <= @curve.due_by(min(time + @lead, @curve.ends_at))
+      and committed_between(before.bids.values(), time - before.window + 1, time) + capped
+        <= before.max_per_window)
+
+  claim @ledger.spent == before.spent
+  claim every other: AuctionId {
+    other == auction or @ledger.bids.get(other) == before.bids.get(other)
+  }
+
+  // A time outside the day mustn't reach the ledger, whose clock never goes back.
+  if not @curve.starts_at <= now_ms < @curve.ends_at { return :pass(:outside_day) }
+  if @ledger.bids.has(auction) { return :pass(:already_entered) }
+  @ledger.advance(now_ms)
+  if value <= 0 { return :pass(:low_value) }
+
+  amount = min(min(value, @max_bid), min(@ledger.max_per_window, @ledger.available()))
+  if @limit_on(amount) is some(limit) { return :pass(limit) }
+
+  @ledger.reserve(auction, amount)
+  :bid(Bid { amount, placed_at_ms: @ledger.clock })
+}
+
+// A bid isn't cut to fit the curve or the window, since scraps of room would only buy losing bids.
+fn Pacer.limit_on(self, amount: Money) -> Pass? {
+  if @ledger.available() == 0 { return :out_of_budget }
+
+  allowed = @curve.due_by(@ledger.clock + min(@lead, @curve.ends_at - @ledger.clock))
+  if amount > allowed - @ledger.spent - @ledger.reserved { return :ahead_of_curve }
+  if amount > @ledger.rate_room() { :at_max_rate } else { none }
+}
+
+// Charges a won auction its price. Notices may come in any order, and after the day has ended.
+export fn Pacer.record_win(edit self, auction: AuctionId, price: Int) -> Receipt {
+  spec before = old @ledger
+
+  // **Charged once.** Only an open bid can be charged, and that closes it.
+  claim if before.standing(auction) is some(:open(amount)) and 0 <= price <= amount {
+    result is :accepted
+      and @ledger.standing(auction) == :won(price)
+      and @ledger.spent == before.spent + price
+  } else {
+    result is not :accepted and identical(@ledger, before)
+  }
+
+  claim every other: AuctionId {
+    other == auction or @ledger.bids.get(other) == before.bids.get(other)
+  }
+
+  @ledger.record_win(auction, price)
+}
+
+// Frees the money of a bid that lost. This is final: a later win for the auction is refused.
+export fn Pacer.record_loss(edit self, auction: AuctionId) -> Receipt {
+  spec before = old @ledger
+
+  claim if before.standing(auction) is some(:open(amount)) {
+    result is :accepted
+      and @ledger.standing(auction) == :lost
+      and @ledger.available() == before.available() + amount
+  } else {
+    result is not :accepted and identical(@ledger, before)
+  }
+
+  claim every other: AuctionId {
+    other == auction or @ledger.bids.get(other) == before.bids.get(other)
+  }
+
+  @ledger.record_loss(auction)
+}
+
+export fn Pacer.totals(self) -> Totals {
+  // **Budget.** Every unit is in exactly one of these, and none of them is negative.
+  claim result.spent + result.reserved + result.available == @ledger.budget
+  claim result.spent == @ledger.spent, result.reserved == @ledger.reserved
+
+  Totals { spent: @ledger.spent, reserved: @ledger.reserved, available: @ledger.available() }
+}
