@@ -85,6 +85,10 @@ pub fn Ledger.new(budget: Money, max_per_window: Money, window: Milliseconds) ->
 
 pub fn Ledger.standing(self, auction: AuctionId) -> Standing? { @bids.get(auction)?.standing }
 
+pub fn Ledger.reserved_for(self, auction: AuctionId) -> Money {
+  if @standing(auction) is some(:open(amount)) { amount } else { 0 }
+}
+
 // Returns the money that's neither spent nor reserved.
 pub fn Ledger.available(self) -> Money { @budget - @spent - @reserved }
 

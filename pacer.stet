@@ -6,6 +6,7 @@ must not panic
 
 import ./curve { Curve }
 import ./ledger { AuctionId, Ledger, Milliseconds, Money, Receipt, committed_between }
+import ./threshold { Threshold }
 
 // One campaign's settings for one day. Money is in whole units of the server's choosing.
 pub data Campaign {
@@ -20,17 +21,21 @@ pub data Campaign {
   ends_at_ms: Int,
   // The expected traffic in each of the day's equal slots, on any scale.
   traffic: List<Int>,
-  // How far ahead of the curve money may be committed.
+  // How far ahead of the curve money may be committed. It's also about how long the pacer takes to
+  // get back on the curve.
   lead_ms: Int,
+  // The least value that's worth a bid at first. Without a good guess, use 1.
+  starting_threshold: Int,
 }
 
 pub type BadCampaign =
-  | budget   // It's negative.
-  | max_bid  // It isn't positive.
-  | rate     // `max_per_window` or `window_ms` isn't positive.
-  | day      // It starts before time 0, or doesn't end after it starts.
-  | traffic  // A weight is negative, or their total is zero or overflows.
-  | lead     // It isn't positive.
+  | budget     // It's negative.
+  | max_bid    // It isn't positive.
+  | rate       // `max_per_window` or `window_ms` isn't positive.
+  | day        // It starts before time 0, or doesn't end after it starts.
+  | traffic    // A weight is negative, or their total is zero or overflows.
+  | lead       // It isn't positive.
+  | threshold  // It isn't positive.
 
 pub data Bid { amount: Money, placed_at_ms: Milliseconds }
 
@@ -38,8 +43,8 @@ pub data Bid { amount: Money, placed_at_ms: Milliseconds }
 pub type Pass =
   | outside_day
   | already_entered  // This auction has had a bid.
-  | low_value
-  | out_of_budget  // All of it is spent or reserved.
+  | low_value        // It's below the threshold.
+  | out_of_budget    // All of it is spent or reserved.
   | ahead_of_curve
   | at_max_rate
 
@@ -48,7 +53,13 @@ pub type Decision = bid(Bid) | pass(Pass)
 pub data Totals { spent: Money, reserved: Money, available: Money }
 
 // Paces one campaign for one day. Calls that edit it must not overlap with any other call on it.
-pub type Pacer { ledger: Ledger, curve: Curve, max_bid: Money, lead: Milliseconds }
+pub type Pacer {
+  ledger: Ledger,
+  curve: Curve,
+  threshold: Threshold,
+  max_bid: Money,
+  lead: Milliseconds,
+}
   claim @curve.budget() == @ledger.budget, @max_bid > 0, @ledger.max_per_window > 0
   // The settings never change.
   claim every method {
@@ -76,11 +87,13 @@ export fn Pacer.new(campaign: Campaign) -> Pacer fails BadCampaign {
   if campaign.max_per_window <= 0 or campaign.window_ms <= 0 { fail :rate }
   if not 0 <= campaign.starts_at_ms < campaign.ends_at_ms { fail :day }
   if campaign.lead_ms <= 0 { fail :lead }
+  if campaign.starting_threshold <= 0 { fail :threshold }
 
   curve = Curve.new(campaign.budget, campaign.traffic, campaign.starts_at_ms, campaign.ends_at_ms)
     else fail :traffic
   ledger = Ledger.new(campaign.budget, campaign.max_per_window, campaign.window_ms)
-  Pacer { ledger, curve, max_bid: campaign.max_bid, lead: campaign.lead_ms }
+  threshold = Threshold.new(campaign.starting_threshold, campaign.starts_at_ms)
+  Pacer { ledger, curve, threshold, max_bid: campaign.max_bid, lead: campaign.lead_ms }
 }
 
 // Decides on an auction that's worth `value` to the campaign. A bid's amount stays reserved until
@@ -108,10 +121,11 @@ export fn Pacer.offer(edit self, auction: AuctionId, value: Int, now_ms: Int) ->
     @ledger.spent + @ledger.reserved <= @curve.due_by(min(time + @lead, @curve.ends_at))
   }
 
-  // **No idle budget.** There's a bid exactly when every limit allows it.
+  // **No idle budget.** There's a bid exactly when the value is enough and every limit allows it.
   claim (result is :bid(_))
     == (@curve.starts_at <= now_ms < @curve.ends_at
       and not before.bids.has(auction)
+      and value >= (old self).current_threshold()
       and capped > 0
       and before.spent + before.reserved + capped
         <= @curve.due_by(min(time + @lead, @curve.ends_at))
@@ -128,6 +142,22 @@ export fn Pacer.offer(edit self, auction: AuctionId, value: Int, now_ms: Int) ->
   if @ledger.bids.has(auction) { return :pass(:already_entered) }
   @ledger.advance(now_ms)
   if value <= 0 { return :pass(:low_value) }
+
+  decision = @decide(auction, value)
+  @threshold.note_opportunity(match decision {
+    :bid(bid) => :placed(bid.amount)
+    :pass(:low_value) => :too_low
+    :pass(_) => :limited
+  })
+
+  @threshold.review(@ledger, @curve, @lead)
+  decision
+}
+
+fn Pacer.decide(edit self, auction: AuctionId, value: Money) -> Decision {
+  proved require not @ledger.bids.has(auction)
+
+  if value < @threshold.value { return :pass(:low_value) }
 
   amount = min(min(value, @max_bid), min(@ledger.max_per_window, @ledger.available()))
   if @limit_on(amount) is some(limit) { return :pass(limit) }
@@ -162,7 +192,10 @@ export fn Pacer.record_win(edit self, auction: AuctionId, price: Int) -> Receipt
     other == auction or @ledger.bids.get(other) == before.bids.get(other)
   }
 
-  @ledger.record_win(auction, price)
+  amount = @ledger.reserved_for(auction)
+  receipt = @ledger.record_win(auction, price)
+  if receipt is :accepted { @threshold.note_answer(amount, price) }
+  receipt
 }
 
 // Frees the money of a bid that lost. This is final: a later win for the auction is refused.
@@ -181,7 +214,10 @@ export fn Pacer.record_loss(edit self, auction: AuctionId) -> Receipt {
     other == auction or @ledger.bids.get(other) == before.bids.get(other)
   }
 
-  @ledger.record_loss(auction)
+  amount = @ledger.reserved_for(auction)
+  receipt = @ledger.record_loss(auction)
+  if receipt is :accepted { @threshold.note_answer(amount, 0) }
+  receipt
 }
 
 export fn Pacer.totals(self) -> Totals {
@@ -191,3 +227,6 @@ export fn Pacer.totals(self) -> Totals {
 
   Totals { spent: @ledger.spent, reserved: @ledger.reserved, available: @ledger.available() }
 }
+
+// Returns the least value that the next opportunity needs in order to get a bid.
+export fn Pacer.current_threshold(self) -> Money { @threshold.value }

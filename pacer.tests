@@ -8,6 +8,7 @@ const flat = Campaign {
   ends_at_ms: 2000,
   traffic: [1],
   lead_ms: 100,
+  starting_threshold: 1,
 }
 
 fn bid(amount: Money, placed_at_ms: Milliseconds) -> Decision { :bid(Bid { amount, placed_at_ms }) }
@@ -78,4 +79,56 @@ test "bad settings are refused by name" {
   expect Pacer.new(Campaign { ..flat, starts_at_ms: each(-1, 2000) }) fails :day
   expect Pacer.new(Campaign { ..flat, traffic: [0] }) fails :traffic
   expect Pacer.new(Campaign { ..flat, lead_ms: 0 }) fails :lead
+  expect Pacer.new(Campaign { ..flat, starting_threshold: 0 }) fails :threshold
+}
+
+const choosy = Campaign { ..flat, starting_threshold: 32 }
+
+test "a value has to reach the threshold" {
+  var pacer = Pacer.new(choosy)
+  expect pacer.offer(1, 31, 1000) == :pass(:low_value)
+  expect pacer.offer(1, 32, 1000) == bid(32, 1000)
+}
+
+test "the threshold rises when bids outrun the curve" {
+  var pacer = Pacer.new(choosy)
+  _ = pacer.offer(1, 50, 1010)
+  expect pacer.current_threshold() == 35
+}
+
+test "the threshold falls when spending is behind and opportunities were passed" {
+  var pacer = Pacer.new(choosy)
+  _ = pacer.offer(1, 20, 1010)
+  expect pacer.current_threshold() == 29
+}
+
+test "the threshold holds when a lower one would have bought nothing more" {
+  var pacer = Pacer.new(choosy)
+  _ = pacer.offer(1, 0, 1400)
+  _ = pacer.offer(2, 40, 1500)
+  expect pacer.current_threshold() == 32
+}
+
+test "the threshold rises when a limit turns opportunities away, even while behind" {
+  var pacer = Pacer.new(Campaign { ..choosy, max_per_window: 50 })
+  _ = pacer.offer(1, 50, 1500)
+  expect pacer.offer(2, 50, 1501) == :pass(:at_max_rate)
+  expect pacer.current_threshold() == 35
+}
+
+test "an unanswered bid counts for what such bids have been costing" {
+  (price, threshold) = each((4, 29), (40, 35))
+  var pacer = Pacer.new(choosy)
+  _ = pacer.offer(1, 40, 1000)
+  _ = pacer.record_win(1, price)
+  _ = pacer.offer(2, 40, 1000)
+  _ = pacer.offer(3, 20, 1050)
+  expect pacer.current_threshold() == threshold
+}
+
+test "the threshold stops at the largest value" {
+  most = Int.max_value()
+  var pacer = Pacer.new(Campaign { ..flat, starting_threshold: most })
+  expect pacer.offer(1, most, 1010) == bid(50, 1010)
+  expect pacer.current_threshold() == most
 }

@@ -1,0 +1,93 @@
+// Steers the value that's worth bidding on, so that the money goes to the best opportunities and
+// not just the first. This works from estimates, and no limit on money depends on it.
+
+must not panic
+
+import ./curve { Curve }
+import ./ledger { Ledger, Milliseconds, Money }
+
+// A lead of 15 minutes gives a review every 5 seconds.
+const reviews_per_lead = 180
+
+// A review moves the threshold by about this fraction of itself.
+const step_divisor = 16
+
+// The cost estimate follows about the last thousand answers.
+const answer_decay = 0.999
+
+// What became of an opportunity that had some value.
+pub type Outcome = too_low | limited | placed(Money)
+
+type Move = raise | hold | lower
+
+// What has happened since the last review.
+data Period {
+  started_at: Milliseconds,
+  placed: F64 = 0.0,
+  had_too_low: Bool = false,
+  had_limited: Bool = false,
+}
+
+pub type Threshold {
+  pub readonly value: Money,
+  period: Period,
+  // Decaying totals of what answered bids offered, and what they cost.
+  offered: F64 = 0.0,
+  paid: F64 = 0.0,
+} where value > 0
+
+pub fn Threshold.new(value: Money, now: Milliseconds) -> Threshold {
+  require value > 0
+
+  Threshold { value, period: Period { started_at: now } }
+}
+
+pub fn Threshold.note_opportunity(edit self, outcome: Outcome) {
+  match outcome {
+    :too_low => @period.had_too_low = true
+    :limited => @period.had_limited = true
+    :placed(amount) => @period.placed += F64(amount)
+  }
+}
+
+// A loss has a price of 0.
+pub fn Threshold.note_answer(edit self, amount: Money, price: Money) {
+  @offered = @offered * answer_decay + F64(amount)
+  @paid = @paid * answer_decay + F64(price)
+}
+
+// Compares spending with the curve and moves the threshold a step, if a review is due.
+pub fn Threshold.review(edit self, ledger: Ledger, curve: Curve, lead: Milliseconds) {
+  if ledger.clock - @period.started_at <= lead / reviews_per_lead { return }
+
+  step = @value / step_divisor + 1
+  @value = match @next_move(ledger, curve, lead) {
+    :raise => @value + min(step, Int.max_value() - @value)
+    :hold => @value
+    :lower => max(@value - step, 1)
+  }
+
+  @period = Period { started_at: ledger.clock }
+}
+
+// A move needs an opportunity that it would have changed, so a quiet spell leaves the threshold
+// alone.
+fn Threshold.next_move(self, ledger: Ledger, curve: Curve, lead: Milliseconds) -> Move {
+  // If the limits are turning opportunities away, it's better to choose which ones.
+  if @period.had_limited { return :raise }
+
+  // Unanswered bids count for what they're likely to cost. Counting them in full would leave the
+  // budget unspent, and leaving them out would overshoot whenever notices are late.
+  cost_per_unit = if @offered > 0.0 { @paid / @offered } else { 1.0 }
+  due = curve.due_by(ledger.clock)
+  shortfall = F64(due - ledger.spent) - F64(ledger.reserved) * cost_per_unit
+
+  // The right pace is the curve's, plus enough to close the gap within the lead or the day.
+  elapsed = ledger.clock - @period.started_at
+  time_to_close = max(min(lead, curve.ends_at - ledger.clock), elapsed)
+  wanted =
+    F64(due - curve.due_by(@period.started_at)) + shortfall * F64(elapsed) / F64(time_to_close)
+
+  if @period.placed > 0.0 and @period.placed * cost_per_unit > wanted { return :raise }
+  if @period.had_too_low and shortfall > 0.0 { :lower } else { :hold }
+}
