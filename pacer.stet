@@ -220,6 +220,43 @@ export fn Pacer.record_loss(edit self, auction: AuctionId) -> Receipt {
   receipt
 }
 
+// Puts back a bid that an earlier run of the server placed. After a restart, give a new pacer the
+// day's bids and notices in their first order, before any offer. Returns false if the bid is out of
+// order, is already there, or doesn't fit the day, the cap, the budget or the rate.
+export fn Pacer.restore_bid(edit self, auction: AuctionId, amount: Int, placed_at_ms: Int) -> Bool {
+  spec before = old @ledger
+
+  claim result
+    == (max(@curve.starts_at, before.clock) <= placed_at_ms < @curve.ends_at
+      and not before.bids.has(auction)
+      and 0 < amount <= min(@max_bid, before.available())
+      and committed_between(before.bids.values(), placed_at_ms - before.window + 1, placed_at_ms)
+          + amount
+        <= before.max_per_window)
+
+  claim if result {
+    @ledger.bids.get(auction) is some(entry)
+      and entry.standing == :open(amount)
+      and entry.placed_at == placed_at_ms
+  } else {
+    identical(@ledger.bids, before.bids)
+  }
+
+  claim every other: AuctionId {
+    other == auction or @ledger.bids.get(other) == before.bids.get(other)
+  }
+
+  if not max(@curve.starts_at, @ledger.clock) <= placed_at_ms < @curve.ends_at { return false }
+  if @ledger.bids.has(auction) or not 0 < amount <= min(@max_bid, @ledger.available()) {
+    return false
+  }
+
+  @ledger.advance(placed_at_ms)
+  if amount > @ledger.rate_room() { return false }
+  @ledger.reserve(auction, amount)
+  true
+}
+
 export fn Pacer.totals(self) -> Totals {
   // **Budget.** Every unit is in exactly one of these, and none of them is negative.
   claim result.spent + result.reserved + result.available == @ledger.budget

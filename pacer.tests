@@ -132,3 +132,23 @@ test "the threshold stops at the largest value" {
   expect pacer.offer(1, most, 1010) == bid(50, 1010)
   expect pacer.current_threshold() == most
 }
+
+test "restored bids hold their money and their rate, and can be answered" {
+  var pacer = Pacer.new(Campaign { ..flat, max_per_window: 80 })
+  expect pacer.restore_bid(1, 50, 1500) and pacer.record_win(1, 40) == :accepted
+  expect pacer.restore_bid(2, 30, 1501)
+  expect pacer.totals() == Totals { spent: 40, reserved: 30, available: 930 }
+  expect pacer.offer(3, 11, 1502) == :pass(:at_max_rate)
+  expect pacer.record_win(1, 40) == :repeated and pacer.record_win(2, 30) == :accepted
+}
+
+test "a bid that the campaign couldn't have placed isn't restored" {
+  var pacer = Pacer.new(Campaign { ..flat, budget: 90, max_per_window: 60 })
+  expect not pacer.restore_bid(1, 51, 1500) and not pacer.restore_bid(1, 10, 999)
+  expect pacer.restore_bid(1, 50, 1500)
+
+  (auction, amount, time) =
+    each((1, 5, 1500), (2, 0, 1500), (2, 5, 1499), (2, 5, 2000), (2, 11, 1509), (2, 41, 1600))
+  expect not pacer.restore_bid(u64(auction), amount, time)
+  expect pacer.totals().reserved == 50
+}
