@@ -1,0 +1,110 @@
+// Compares the pacer with a plain list of bids, which is added up afresh for every question.
+
+import ../pacer { Campaign, Pacer, Pass }
+
+// The numbers are small, so that a short run meets every limit. Two units are due each millisecond.
+const campaign = Campaign {
+  budget: 60,
+  max_bid: 12,
+  max_per_window: 20,
+  window_ms: 4,
+  starts_at_ms: 0,
+  ends_at_ms: 30,
+  traffic: [1],
+  lead_ms: 8,
+  starting_threshold: 3,
+}
+
+type Auction = u64 where it < 12
+type Amount = Int where -1 <= it <= 15
+type Wait = Int where -2 <= it <= 6
+type Step = offer(Auction, Amount, Wait) | win(Auction, Amount) | lose(Auction)
+
+data Record { auction: u64, amount: Int, time: Int, price: Int? = none, is_answered: Bool = false }
+
+fn Record.held(self) -> Int {
+  if @is_answered { @price else 0 } else { @amount }
+}
+
+fn capped(records: [Record], value: Int) -> Int {
+  min(min(value, 12), 60 - records.sum(record => record.held()))
+}
+
+// `latest` is the latest time of any offer that was considered, including this one.
+fn reason_to_pass(records: [Record], value: Int, threshold: Int, latest: Int) -> Pass? {
+  held = records.sum(record => record.held())
+  recent = records.filter(record => latest - record.time < 4).sum(record => record.held())
+  if value < threshold { return :low_value }
+  if held == 60 { return :out_of_budget }
+  if held + capped(records, value) > 2 * (latest + 8) { return :ahead_of_curve }
+  if recent + capped(records, value) > 20 { :at_max_rate } else { none }
+}
+
+// Gives the same notice to both. A loss has no price.
+fn answer(edit pacer: Pacer, edit records: List<Record>, auction: u64, price: Int?) {
+  receipt = if price is some(paid) {
+    pacer.record_win(auction, paid)
+  } else {
+    pacer.record_loss(auction)
+  }
+
+  edit record = records.first_where(record => record.auction == auction) else {
+    expect receipt == :unknown_auction
+    return
+  }
+
+  if record.is_answered {
+    expect receipt == if record.price == price { :repeated } else { :conflicting }
+  } else if price is some(paid) and not 0 <= paid <= record.amount {
+    expect receipt == :bad_price
+  } else {
+    expect receipt == :accepted
+    (record.price, record.is_answered) = (price, true)
+  }
+}
+
+test "the pacer agrees with a plain list of bids, and so does a replay" (
+  steps: List<Step>,
+  start: Amount,
+) {
+  var pacer = Pacer.new(campaign), replayed = Pacer.new(campaign)
+  var records = List<Record>(), now = 2 * start, latest = 0
+
+  for step in steps {
+    match step {
+      :offer(auction, value, wait) => {
+        now += wait
+        threshold = pacer.current_threshold()
+        decision = pacer.offer(auction, value, now)
+        if not 0 <= now < 30 {
+          expect decision == :pass(:outside_day)
+        } else if records.any(record => record.auction == auction) {
+          expect decision == :pass(:already_entered)
+        } else {
+          latest = max(latest, now)
+          if reason_to_pass(records, value, threshold, latest) is some(reason) {
+            expect decision == :pass(reason)
+          } else {
+            amount = capped(records, value)
+            expect decision is :bid(bid) and bid.amount == amount and bid.placed_at_ms == latest
+            expect replayed.restore_bid(auction, amount, latest)
+            records.push(Record { auction, amount, time: latest })
+          }
+        }
+      }
+      :win(auction, price) => {
+        answer(edit pacer, edit records, auction, price)
+        _ = replayed.record_win(auction, price)
+      }
+      :lose(auction) => {
+        answer(edit pacer, edit records, auction, none)
+        _ = replayed.record_loss(auction)
+      }
+    }
+
+    totals = pacer.totals()
+    expect totals.spent == records.sum(record => record.price else 0)
+    expect totals.spent + totals.reserved == records.sum(record => record.held())
+    expect replayed.totals() == totals
+  }
+}
