@@ -1,0 +1,127 @@
+// The server's side of one campaign: it owns a pacer, lets many threads share it, and keeps the
+// journal that a restart needs.
+#pragma once
+
+#include <cstdint>
+#include <functional>
+#include <mutex>
+#include <stdexcept>
+#include <string>
+#include <utility>
+#include <vector>
+
+// Otherwise the header hides its types, and GCC warns about each class that holds one.
+#define STET_HIDES_NOTHING
+#include "pacer.h"
+
+struct JournalEntry {
+  enum class Kind { bid, win, loss };
+
+  Kind kind;
+  uint64_t auction;
+  int64_t money = 0;         // A bid's amount, or a win's price.
+  int64_t placed_at_ms = 0;  // Only a bid has this.
+};
+
+class Bidder {
+ public:
+  // This is called for each change to the books, in order, and before the change is returned. It
+  // mustn't call the Bidder. If it throws, make a new Bidder from the entries that were written.
+  using Journal = std::function<void(const JournalEntry &)>;
+
+  // `history` is what the journal was given earlier in the day. Throws std::invalid_argument if the
+  // campaign is bad, or the history doesn't fit it.
+  explicit Bidder(const pacer_Campaign &campaign, Journal journal = nullptr,
+                  const std::vector<JournalEntry> &history = {})
+      : pacer_(campaign), journal_(std::move(journal)) {
+    for (size_t i = 0; i < history.size(); i++) {
+      if (!replay(history[i])) {
+        throw std::invalid_argument("journal entry " + std::to_string(i) + " doesn't fit");
+      }
+    }
+  }
+
+  pacer_Decision offer(uint64_t auction, int64_t value, int64_t now_ms) {
+    std::lock_guard lock(mutex_);
+    pacer_Decision decision = pacer_Pacer_offer(&pacer_.handle, auction, value, now_ms);
+    if (decision.kind == pacer_Decision_bid) {
+      write({JournalEntry::Kind::bid, auction, decision.bid.amount, decision.bid.placed_at_ms});
+    }
+    return decision;
+  }
+
+  pacer_Receipt record_win(uint64_t auction, int64_t price) {
+    std::lock_guard lock(mutex_);
+    pacer_Receipt receipt = pacer_Pacer_record_win(&pacer_.handle, auction, price);
+    if (receipt == pacer_Receipt_accepted) write({JournalEntry::Kind::win, auction, price});
+    return receipt;
+  }
+
+  pacer_Receipt record_loss(uint64_t auction) {
+    std::lock_guard lock(mutex_);
+    pacer_Receipt receipt = pacer_Pacer_record_loss(&pacer_.handle, auction);
+    if (receipt == pacer_Receipt_accepted) write({JournalEntry::Kind::loss, auction});
+    return receipt;
+  }
+
+  pacer_Totals totals() const {
+    std::lock_guard lock(mutex_);
+    return pacer_Pacer_totals(&pacer_.handle);
+  }
+
+  int64_t threshold() const {
+    std::lock_guard lock(mutex_);
+    return pacer_Pacer_current_threshold(&pacer_.handle);
+  }
+
+ private:
+  // As a member of its own, this is freed even if Bidder's constructor throws.
+  struct OwnedPacer {
+    explicit OwnedPacer(const pacer_Campaign &campaign) {
+      pacer_PacerOrBadCampaign made = pacer_Pacer_new(&campaign);
+      if (made.kind == pacer_PacerOrBadCampaign_failed) {
+        throw std::invalid_argument(describe(made.failed));
+      }
+      handle = made.ok;
+    }
+    OwnedPacer(const OwnedPacer &) = delete;
+    OwnedPacer &operator=(const OwnedPacer &) = delete;
+    ~OwnedPacer() { pacer_drop_Pacer(&handle); }
+
+    pacer_Pacer handle;
+  };
+
+  static const char *describe(pacer_BadCampaign problem) {
+    switch (problem) {
+      case pacer_BadCampaign_budget: return "budget is negative";
+      case pacer_BadCampaign_max_bid: return "max_bid isn't positive";
+      case pacer_BadCampaign_rate: return "max_per_window or window_ms isn't positive";
+      case pacer_BadCampaign_day: return "the day starts before 0 or doesn't end after it starts";
+      case pacer_BadCampaign_traffic: return "traffic has a negative weight or an unusable total";
+      case pacer_BadCampaign_lead: return "lead_ms isn't positive";
+      case pacer_BadCampaign_threshold: return "starting_threshold isn't positive";
+    }
+    return "the campaign is bad";
+  }
+
+  bool replay(const JournalEntry &entry) {
+    pacer_Pacer *pacer = &pacer_.handle;
+    switch (entry.kind) {
+      case JournalEntry::Kind::bid:
+        return pacer_Pacer_restore_bid(pacer, entry.auction, entry.money, entry.placed_at_ms);
+      case JournalEntry::Kind::win:
+        return pacer_Pacer_record_win(pacer, entry.auction, entry.money) == pacer_Receipt_accepted;
+      case JournalEntry::Kind::loss:
+        return pacer_Pacer_record_loss(pacer, entry.auction) == pacer_Receipt_accepted;
+    }
+    return false;
+  }
+
+  void write(const JournalEntry &entry) {
+    if (journal_) journal_(entry);
+  }
+
+  mutable std::mutex mutex_;
+  OwnedPacer pacer_;
+  Journal journal_;
+};

@@ -1,0 +1,131 @@
+// Tests the built library through Bidder.
+#include "bidder.hpp"
+
+#include <atomic>
+#include <cstdio>
+#include <cstdlib>
+#include <thread>
+
+#define EXPECT(condition) expect(condition, #condition, __LINE__)
+
+static void expect(bool is_true, const char *text, int line) {
+  if (is_true) return;
+  std::fprintf(stderr, "bidder_test.cpp:%d: failed: %s\n", line, text);
+  std::exit(1);
+}
+
+// One unit is due each millisecond.
+static pacer_Campaign flat_campaign() {
+  static int64_t traffic[] = {1};
+  return {.budget = 100'000,
+          .max_bid = 50,
+          .max_per_window = 200,
+          .window_ms = 10,
+          .starts_at_ms = 0,
+          .ends_at_ms = 100'000,
+          .traffic = {traffic, 1, 0},
+          .lead_ms = 100,
+          .starting_threshold = 1};
+}
+
+static bool is_bid(pacer_Decision decision, int64_t amount) {
+  return decision.kind == pacer_Decision_bid && decision.bid.amount == amount;
+}
+
+static bool is_pass(pacer_Decision decision, pacer_Pass reason) {
+  return decision.kind == pacer_Decision_pass && decision.pass == reason;
+}
+
+static bool has_totals(const Bidder &bidder, int64_t spent, int64_t reserved) {
+  pacer_Totals totals = bidder.totals();
+  return totals.spent == spent && totals.reserved == reserved;
+}
+
+static std::string refusal(const pacer_Campaign &campaign, std::vector<JournalEntry> history = {}) {
+  try {
+    Bidder bidder(campaign, nullptr, history);
+    return "";
+  } catch (const std::invalid_argument &error) {
+    return error.what();
+  }
+}
+
+static void test_bids_and_late_notices() {
+  Bidder bidder(flat_campaign());
+  EXPECT(is_bid(bidder.offer(1, 30, 0), 30));
+  EXPECT(is_bid(bidder.offer(2, 99, 0), 50));
+  EXPECT(is_pass(bidder.offer(3, 21, 0), pacer_Pass_ahead_of_curve));
+  EXPECT(has_totals(bidder, 0, 80));
+
+  EXPECT(bidder.record_loss(2) == pacer_Receipt_accepted);
+  EXPECT(bidder.record_win(1, 25) == pacer_Receipt_accepted);
+  EXPECT(bidder.record_win(1, 25) == pacer_Receipt_repeated);
+  EXPECT(bidder.record_win(2, 25) == pacer_Receipt_conflicting);
+  EXPECT(has_totals(bidder, 25, 0));
+}
+
+static void test_wild_numbers_are_answered() {
+  Bidder bidder(flat_campaign());
+  EXPECT(is_pass(bidder.offer(1, 30, INT64_MAX), pacer_Pass_outside_day));
+  EXPECT(is_pass(bidder.offer(1, INT64_MIN, 0), pacer_Pass_low_value));
+  EXPECT(is_bid(bidder.offer(UINT64_MAX, INT64_MAX, 0), 50));
+  EXPECT(bidder.record_win(UINT64_MAX, INT64_MIN) == pacer_Receipt_bad_price);
+  EXPECT(bidder.record_win(7, 1) == pacer_Receipt_unknown_auction);
+}
+
+static void test_bad_setups_are_refused() {
+  pacer_Campaign campaign = flat_campaign();
+  EXPECT(refusal(campaign, {{JournalEntry::Kind::bid, 1, 30, 0}, {JournalEntry::Kind::win, 2, 5}}) ==
+         "journal entry 1 doesn't fit");
+  campaign.traffic = {};
+  EXPECT(refusal(campaign) == "traffic has a negative weight or an unusable total");
+}
+
+static void test_a_restart_keeps_the_books_and_the_rate() {
+  std::vector<JournalEntry> journal;
+  {
+    Bidder first(flat_campaign(), [&](const JournalEntry &entry) { journal.push_back(entry); });
+    for (uint64_t auction = 0; auction < 4; auction++) first.offer(auction, 50, 50'000);
+    first.record_win(0, 40);
+    first.record_loss(1);
+  }
+
+  Bidder second(flat_campaign(), nullptr, journal);
+  EXPECT(has_totals(second, 40, 100));
+  EXPECT(second.record_win(0, 40) == pacer_Receipt_repeated);
+  EXPECT(is_bid(second.offer(4, 50, 50'009), 50));
+  EXPECT(is_pass(second.offer(5, 11, 50'009), pacer_Pass_at_max_rate));
+}
+
+// Every thread offers every auction and reports every win, as if each message came eight times.
+static void test_threads_share_one_budget() {
+  pacer_Campaign campaign = flat_campaign();
+  campaign.max_per_window = campaign.budget;
+  std::vector<JournalEntry> journal;
+  Bidder bidder(campaign, [&](const JournalEntry &entry) { journal.push_back(entry); });
+
+  std::atomic<int> bids = 0, charges = 0;
+  std::vector<std::thread> threads;
+  for (int i = 0; i < 8; i++) {
+    threads.emplace_back([&] {
+      for (uint64_t auction = 0; auction < 30'000; auction++) {
+        if (is_bid(bidder.offer(auction, 5, 99'999), 5)) bids++;
+        if (bidder.record_win(auction, 5) == pacer_Receipt_accepted) charges++;
+      }
+    });
+  }
+  for (std::thread &thread : threads) thread.join();
+
+  EXPECT(bids == 20'000 && charges == 20'000);
+  EXPECT(has_totals(bidder, 100'000, 0));
+  EXPECT(has_totals(Bidder(campaign, nullptr, journal), 100'000, 0));
+}
+
+int main() {
+  test_bids_and_late_notices();
+  test_wild_numbers_are_answered();
+  test_bad_setups_are_refused();
+  test_a_restart_keeps_the_books_and_the_rate();
+  test_threads_share_one_budget();
+  std::puts("bidder_test: passed");
+}
