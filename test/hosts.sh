@@ -10,3 +10,8 @@ compile() {
 
 compile bidder_test
 dist/bidder_test
+
+# A day of 50 million opportunities has to keep every rule, and spend 99.9% of the budget.
+compile demo
+dist/demo 50000 > dist/demo.txt
+grep -E ' \$(999\.[0-9]+|1000\.00) spent$' dist/demo.txt
