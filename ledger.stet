@@ -77,10 +77,30 @@ pub type Ledger {
     @budget == old @budget and @max_per_window == old @max_per_window and @window == old @window
   }
 
-pub fn Ledger.new(budget: Money, max_per_window: Money, window: Milliseconds) -> Ledger {
+pub fn Ledger.new(
+  budget: Money,
+  max_per_window: Money,
+  window: Milliseconds,
+  expected_bids: u32 = 0,
+) -> Ledger {
   require window > 0
 
-  Ledger { budget, max_per_window, window }
+  Ledger { budget, max_per_window, window, bids: table_for(expected_bids) }
+}
+
+// Allocates ahead of time, since growing a large Map stalls the bid that causes it. A Map only
+// builds its index once it has more than a few entries, so this adds some and removes them again.
+fn table_for(expected_bids: u32) -> Map<AuctionId, Entry> {
+  claim result.is_empty()
+
+  var bids = Map<AuctionId, Entry>()
+  bids.reserve(expected_bids)
+  for auction in 0..min(expected_bids, 64) {
+    bids[u64(auction)] = Entry { placed_at: 0, standing: :lost }
+  }
+
+  while not bids.is_empty() { bids.swap_remove(copy bids.key_at(0)) }
+  bids
 }
 
 pub fn Ledger.standing(self, auction: AuctionId) -> Standing? { @bids.get(auction)?.standing }

@@ -26,6 +26,9 @@ pub data Campaign {
   lead_ms: Int,
   // The least value that's worth a bid at first. Without a good guess, use 1.
   starting_threshold: Int,
+  // Memory for this many bids is allocated at once. More are allowed, but an offer then pauses
+  // whenever the table of bids has to grow.
+  expected_bids: u32 = 0,
 }
 
 pub type BadCampaign =
@@ -91,7 +94,8 @@ export fn Pacer.new(campaign: Campaign) -> Pacer fails BadCampaign {
 
   curve = Curve.new(campaign.budget, campaign.traffic, campaign.starts_at_ms, campaign.ends_at_ms)
     else fail :traffic
-  ledger = Ledger.new(campaign.budget, campaign.max_per_window, campaign.window_ms)
+  ledger =
+    Ledger.new(campaign.budget, campaign.max_per_window, campaign.window_ms, campaign.expected_bids)
   threshold = Threshold.new(campaign.starting_threshold, campaign.starts_at_ms)
   Pacer { ledger, curve, threshold, max_bid: campaign.max_bid, lead: campaign.lead_ms }
 }

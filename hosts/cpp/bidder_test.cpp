@@ -25,7 +25,8 @@ static pacer_Campaign flat_campaign() {
           .ends_at_ms = 100'000,
           .traffic = {traffic, 1, 0},
           .lead_ms = 100,
-          .starting_threshold = 1};
+          .starting_threshold = 1,
+          .expected_bids = 100};
 }
 
 static bool is_bid(pacer_Decision decision, int64_t amount) {
@@ -121,11 +122,26 @@ static void test_threads_share_one_budget() {
   EXPECT(has_totals(Bidder(campaign, nullptr, journal), 100'000, 0));
 }
 
+static void test_a_win_is_remembered_after_five_million_more() {
+  pacer_Campaign campaign = flat_campaign();
+  campaign.budget = campaign.max_per_window = INT64_MAX;
+  campaign.expected_bids = 1'000'000;
+  Bidder bidder(campaign);
+  for (uint64_t auction = 0; auction < 5'000'000; auction++) {
+    EXPECT(is_bid(bidder.offer(auction, 50, auction / 50), 50));
+    EXPECT(bidder.record_win(auction, 2) == pacer_Receipt_accepted);
+  }
+
+  EXPECT(bidder.record_win(0, 2) == pacer_Receipt_repeated);
+  EXPECT(has_totals(bidder, 10'000'000, 0));
+}
+
 int main() {
   test_bids_and_late_notices();
   test_wild_numbers_are_answered();
   test_bad_setups_are_refused();
   test_a_restart_keeps_the_books_and_the_rate();
   test_threads_share_one_budget();
+  test_a_win_is_remembered_after_five_million_more();
   std::puts("bidder_test: passed");
 }

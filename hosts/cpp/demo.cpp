@@ -29,7 +29,8 @@ static const pacer_Campaign campaign = {.budget = 1000 * dollar,
                                         .ends_at_ms = day * 1000,
                                         .traffic = {traffic, 24, 0},
                                         .lead_ms = 15 * 60'000,
-                                        .starting_threshold = 1};
+                                        .starting_threshold = 1,
+                                        .expected_bids = 500'000};
 
 static void audit(bool is_true, const char *rule) {
   if (is_true) return;
