@@ -73,12 +73,37 @@ pub type Pacer {
       and @ledger.window == old @ledger.window
   }
 
+  // Time only comes from the server's offers and bids, and no bid moves to another window.
+  claim every method except [offer, restore_bid] { @ledger.clock == old @ledger.clock }
+  claim every method {
+    every auction, bid in old @ledger.bids { @ledger.bids.get(auction)?.placed_at == bid.placed_at }
+  }
+
+  // **Charged once.** No call can reopen an answered bid or change its price.
+  claim every method {
+    every auction, bid in old @ledger.bids {
+      bid.standing is :open(_) or @ledger.standing(auction) == bid.standing
+    }
+  }
+
 export fn Pacer.new(campaign: Campaign) -> Pacer fails BadCampaign {
+  claim succeeds
+    == (campaign.budget >= 0
+      and campaign.max_bid > 0
+      and campaign.max_per_window > 0
+      and campaign.window_ms > 0
+      and 0 <= campaign.starts_at_ms < campaign.ends_at_ms
+      and campaign.lead_ms > 0
+      and campaign.starting_threshold > 0
+      and campaign.traffic.all(weight => weight >= 0)
+      and 0 < campaign.traffic.sum() <= Int.max_value())
+
   claim if succeeds {
     result.ledger.budget == campaign.budget
       and result.ledger.max_per_window == campaign.max_per_window
       and result.ledger.window == campaign.window_ms
       and result.ledger.bids.is_empty()
+      and result.ledger.clock == 0
       and result.max_bid == campaign.max_bid
       and result.lead == campaign.lead_ms
       and Curve.new(campaign.budget, campaign.traffic, campaign.starts_at_ms, campaign.ends_at_ms)
@@ -136,7 +161,7 @@ export fn Pacer.offer(edit self, auction: AuctionId, value: Int, now_ms: Int) ->
       and committed_between(before.bids.values(), time - before.window + 1, time) + capped
         <= before.max_per_window)
 
-  claim @ledger.spent == before.spent
+  claim @ledger.spent == before.spent, before.clock <= @ledger.clock <= time
   claim every other: AuctionId {
     other == auction or @ledger.bids.get(other) == before.bids.get(other)
   }
@@ -238,6 +263,7 @@ export fn Pacer.restore_bid(edit self, auction: AuctionId, amount: Int, placed_a
           + amount
         <= before.max_per_window)
 
+  claim before.clock <= @ledger.clock <= max(before.clock, placed_at_ms)
   claim if result {
     @ledger.bids.get(auction) is some(entry)
       and entry.standing == :open(amount)
