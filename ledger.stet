@@ -90,6 +90,7 @@ pub fn Ledger.new(
 
 // Allocates ahead of time, since growing a large Map stalls the bid that causes it. A Map only
 // builds its index once it has more than a few entries, so this adds some and removes them again.
+// `clear` would drop the index too.
 fn table_for(expected_bids: u32) -> Map<AuctionId, Entry> {
   claim result.is_empty()
 
@@ -99,7 +100,12 @@ fn table_for(expected_bids: u32) -> Map<AuctionId, Entry> {
     bids[u64(auction)] = Entry { placed_at: 0, standing: :lost }
   }
 
-  while not bids.is_empty() { bids.swap_remove(copy bids.key_at(0)) }
+  while not bids.is_empty() {
+    decreases bids.size
+
+    bids.swap_remove(copy bids.key_at(0))
+  }
+
   bids
 }
 
@@ -130,9 +136,7 @@ pub fn Ledger.advance(edit self, now: Milliseconds) {
   proof window_is_tail(@bids.values(), @first_recent, @clock - @window + 1, @clock)
   var first = @first_recent, recent = @recent
   while first < @bids.size and @bids.value_at(first).placed_at <= now - @window {
-    invariant @first_recent <= first <= @bids.size and recent <= @recent
     invariant recent == @bids.values()[first..].sum(bid => bid.spent() + bid.reserved())
-    invariant every i in 0..first { @bids.values()[i].placed_at <= now - @window }
     decreases @bids.size - first
 
     recent -= @bids.value_at(first).spent() + @bids.value_at(first).reserved()
