@@ -12,3 +12,14 @@
 4. No bid exceeds the opportunity's value or the campaign's cap.
 5. The budget lasts the day: money is never committed further ahead of the traffic curve than the campaign allows.
 6. The budget gets used: a worthwhile opportunity that fits every limit gets a bid, and a lost bid's money comes back.
+
+## Other rules
+- A bid is the least of the value, `max_bid`, `max_per_window` and the budget that's left. If that doesn't fit the curve or the current window, it's a pass and not a smaller bid.
+- The server gives each auction a 64-bit id that's unique within the day. An auction gets at most one bid.
+- The first notice that's accepted for an auction is final. A later one with another price is refused.
+- A time that's earlier than one already seen counts as the later one. So if the clock jumps ahead within the day and comes back, the pacer stays at the later time, with one window's money, until the clock catches up.
+- An offer outside the day is passed, and its time is ignored. Notices are accepted at any time.
+- A slot with a weight of 0 adds no money, but doesn't forbid bids.
+- Money that an outage left unspent is made up as fast as the maximum rate allows. What doesn't fit before the day ends stays unspent.
+- The threshold moves by about a sixteenth, at most 180 times in each `lead_ms`, and only on an offer. It rises if bids outran the pace or a limit turned one away. Otherwise it falls if spending is behind and an opportunity was below it. For this, an unanswered bid counts for what recent bids have cost on average.
+- A restart restores the bids, but the threshold begins again from `starting_threshold`.

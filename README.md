@@ -1,2 +1,64 @@
 # Campaign Budget Pacer
-A library for a C++ bidding server. It decides which advertising auctions a campaign enters, so that its budget lasts the day.
+A library for a C++ bidding server. It decides which advertising auctions a campaign enters, so that its budget lasts the day, and it allows for bids whose results haven't arrived yet.
+
+The server offers each opportunity with its value and the time, and gets a capped bid or a pass. A bid's money is reserved until the server reports a win or a loss. The pacer compares spending with the expected traffic curve, and raises or lowers the *threshold*, which is the least value worth a bid.
+
+## Try it
+    stet release pacer.stet --lib c -o dist/c
+    c++ -std=c++20 -O2 -Idist/c hosts/cpp/demo.cpp dist/c/libpacer.a -pthread -o dist/demo
+    dist/demo
+
+The demo runs a $1,000 day with a two-hour outage, and prints the curve, the spending and the threshold for each hour. test/hosts.sh builds and runs the C++ tests.
+
+## Use it
+dist/c/pacer.h is the C interface, and documents each setting and answer. hosts/cpp/bidder.hpp is a small class around it that threads can share. Build this like the demo, adding `-Ihosts/cpp`:
+
+```cpp
+#include <cstdio>
+#include "bidder.hpp"
+
+int main() {
+  int64_t traffic[] = {1, 4, 6, 5};  // Night, morning, afternoon and evening.
+  Bidder bidder({
+      .budget = 1'000'000'000,       // $1,000, in millionths.
+      .max_bid = 20'000,
+      .max_per_window = 20'000'000,  // At most $20 in any ten minutes.
+      .window_ms = 600'000,
+      .starts_at_ms = 0,
+      .ends_at_ms = 86'400'000,
+      .traffic = {traffic, 4, 0},    // The last number is always 0.
+      .lead_ms = 900'000,            // At most 15 minutes ahead of the curve.
+      .starting_threshold = 1,
+      .expected_bids = 500'000,
+  });
+
+  pacer_Decision decision = bidder.offer(/*auction=*/42, /*value=*/9'000, /*now_ms=*/1'000);
+  if (decision.kind == pacer_Decision_bid) {
+    // Send decision.bid.amount to the exchange. Later, its notice arrives, perhaps twice.
+    bidder.record_win(42, /*price=*/7'500);
+    bidder.record_win(42, /*price=*/7'500);
+  }
+  std::printf("spent %lld\n", (long long)bidder.totals().spent);  // spent 7500
+}
+```
+
+- **Use one pacer for each campaign and day,** and keep yesterday's until its last notices are in.
+- **Make `window_ms` and `lead_ms` several times the usual delay of a notice,** and the window's money many times `max_bid`. Unanswered bids count in full against both, so tight settings leave money unspent.
+- **Keep a journal if the server can restart,** since a new pacer starts with the whole budget. Bidder hands each change to a function of yours, which should save it before returning, and takes those entries back in its constructor.
+- **Each bid takes about 50 bytes** until the pacer is freed, and a pass takes none. A bid and its notice together took under 0.5 µs in a run of 50 million. Set `expected_bids`, or an offer will pause whenever the table grows (270 ms at ten million bids). Running out of memory aborts the process.
+
+## What's proved
+For any calls, with any numbers:
+- Money spent plus money reserved never exceeds the budget, and those totals equal the sums of the bids.
+- A win is charged once, and for no more than its bid. An answered bid never changes again, and a loss frees all that its bid reserved.
+- The bids placed in any `window_ms` never cost or reserve more than `max_per_window` together.
+- No bid exceeds the opportunity's value or `max_bid`.
+- No offer takes spent plus reserved past what the curve has due `lead_ms` later. No slot's share of the budget is due before that slot starts.
+- An opportunity gets a bid exactly when it's in the day, is new, reaches the threshold and fits those limits.
+- Nothing overflows or panics.
+
+## What's only tested
+- How well the threshold steers. In simulated days with enough traffic and notices up to a minute late, spending stays within 0.5% of the budget from the curve at every hour, and makes up a three-hour outage.
+- That the curve rises evenly within a slot, and which reason is given for a pass or a refused notice.
+- That replaying a journal restores the same books.
+- The C++ code, including its locking.
