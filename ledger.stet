@@ -125,6 +125,16 @@ pub fn Ledger.rate_room(self) -> Money {
   @max_per_window - @recent
 }
 
+// Returns what `rate_room` would be at a later time, without moving the clock there.
+pub fn Ledger.rate_room_at(self, now: Milliseconds) -> Money {
+  proved require now >= @clock
+
+  claim result == @max_per_window - committed_between(@bids.values(), now - @window + 1, now)
+
+  (_, recent) = @window_ending_at(now)
+  @max_per_window - recent
+}
+
 // Moves the clock forward to `now`. An earlier time is ignored, so that setting the server's clock
 // back can't open a window a second time.
 pub fn Ledger.advance(edit self, now: Milliseconds) {
@@ -132,6 +142,18 @@ pub fn Ledger.advance(edit self, now: Milliseconds) {
   claim identical(@bids, old @bids), @spent == old @spent, @reserved == old @reserved
 
   if now <= @clock { return }
+
+  (first, recent) = @window_ending_at(now)
+  (@clock, @first_recent, @recent) = (now, first, recent)
+}
+
+// Returns the position of the window's first bid, and the money that the window holds.
+fn Ledger.window_ending_at(self, now: Milliseconds) -> (Size, Money) {
+  proved require now >= @clock
+
+  claim result.0 <= @bids.size
+  claim every i, bid in @bids.values() { (i >= result.0) == (bid.placed_at > now - @window) }
+  claim result.1 == committed_between(@bids.values(), now - @window + 1, now), result.1 <= @recent
 
   proof window_is_tail(@bids.values(), @first_recent, @clock - @window + 1, @clock)
   var first = @first_recent, recent = @recent
@@ -144,7 +166,7 @@ pub fn Ledger.advance(edit self, now: Milliseconds) {
   }
 
   proof window_is_tail(@bids.values(), first, now - @window + 1, now)
-  (@clock, @first_recent, @recent) = (now, first, recent)
+  (first, recent)
 }
 
 proof fn window_is_tail(bids: [Entry], from: Int, first: Int, last: Int) {

@@ -250,8 +250,9 @@ export fn Pacer.record_loss(edit self, auction: AuctionId) -> Receipt {
 }
 
 // Puts back a bid that an earlier run of the server placed. After a restart, give a new pacer the
-// day's bids and notices in their first order, before any offer. Returns false if the bid is out of
-// order, is already there, or doesn't fit the day, the cap, the budget or the rate.
+// day's bids and notices in their first order, before any offer. Returns false, and changes
+// nothing, if the bid is out of order, is already there, or doesn't fit the day, the cap, the
+// budget or the rate.
 export fn Pacer.restore_bid(edit self, auction: AuctionId, amount: Int, placed_at_ms: Int) -> Bool {
   spec before = old @ledger
 
@@ -263,13 +264,13 @@ export fn Pacer.restore_bid(edit self, auction: AuctionId, amount: Int, placed_a
           + amount
         <= before.max_per_window)
 
-  claim before.clock <= @ledger.clock <= max(before.clock, placed_at_ms)
   claim if result {
     @ledger.bids.get(auction) is some(entry)
       and entry.standing == :open(amount)
       and entry.placed_at == placed_at_ms
+      and @ledger.clock == placed_at_ms
   } else {
-    identical(@ledger.bids, before.bids)
+    identical(self, old self)
   }
 
   claim every other: AuctionId {
@@ -281,8 +282,9 @@ export fn Pacer.restore_bid(edit self, auction: AuctionId, amount: Int, placed_a
     return false
   }
 
+  if amount > @ledger.rate_room_at(placed_at_ms) { return false }
+
   @ledger.advance(placed_at_ms)
-  if amount > @ledger.rate_room() { return false }
   @ledger.reserve(auction, amount)
   true
 }

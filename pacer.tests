@@ -152,3 +152,18 @@ test "a bid that the campaign couldn't have placed isn't restored" {
   expect not pacer.restore_bid(u64(auction), amount, time)
   expect pacer.totals().reserved == 50
 }
+
+test "a restore that the rate refuses doesn't move the clock" {
+  var pacer = Pacer.new(Campaign { ..flat, starts_at_ms: 0, ends_at_ms: 1000, max_per_window: 40 })
+  expect not pacer.restore_bid(1, 50, 900)
+  if each(false, true) { expect pacer.restore_bid(2, 10, 200) }
+  expect pacer.offer(3, 30, 200) == bid(30, 200)
+}
+
+test "a refused restore doesn't let earlier bids out of their window" {
+  var pacer = Pacer.new(Campaign { ..flat, max_per_window: 60 })
+  expect pacer.restore_bid(1, 30, 1500) and pacer.restore_bid(2, 30, 1505)
+  expect not pacer.restore_bid(3, 31, 1510)
+  expect pacer.offer(3, 1, 1509) == :pass(:at_max_rate)
+  expect pacer.restore_bid(3, 30, 1510)
+}
