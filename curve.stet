@@ -2,6 +2,8 @@
 
 must not panic
 
+part proofs/curve
+
 import ./ledger { Milliseconds, Money }
 
 pub type Curve {
@@ -63,6 +65,15 @@ pub fn Curve.due_by(self, time: Int) -> Money {
         or (time - @starts_at) * (@marks.size - 1) < slot * (@ends_at - @starts_at))
   }
 
+  // Within a slot, what's due is on the straight line between its marks, rounded down.
+  claim every slot in 0..@marks.size - 1 {
+    length = @ends_at - @starts_at
+    into_slot = (time - @starts_at) * (@marks.size - 1) - slot * length
+    if 0 <= into_slot < length {
+      result == @marks[slot] + (@marks[slot + 1] - @marks[slot]) * into_slot / length
+    }
+  }
+
   if time <= @starts_at { return 0 }
   if time >= @ends_at { return @budget() }
 
@@ -72,4 +83,66 @@ pub fn Curve.due_by(self, time: Int) -> Money {
   position = i128(time - @starts_at) * (@marks.size - 1)
   slot = Int(position / day)
   @marks[slot] + Int(position % day * (@marks[slot + 1] - @marks[slot]) / day)
+}
+
+// The traffic that's expected by `time`, where a whole slot counts for its weight times the length
+// of the day. This comes from the settings alone, so that claims can judge a Curve by it.
+pub spec fn traffic_by(traffic: [Int], starts_at: Int, ends_at: Int, time: Int) -> Int {
+  day = ends_at - starts_at
+  if time <= starts_at or traffic.is_empty() { return 0 }
+  if time >= ends_at { return traffic.sum() * day }
+
+  position = (time - starts_at) * traffic.size
+  traffic[..position / day].sum() * day + traffic[position / day] * (position % day)
+}
+
+// **Curve.** At every millisecond, what's due is at most the traffic's exact share of the budget,
+// and less than two units short of it.
+pub proof fn follows_traffic(curve: Curve, budget: Money, traffic: [Int], time: Int) {
+  require Curve.new(budget, traffic, curve.starts_at, curve.ends_at) == curve
+
+  spec day = curve.ends_at - curve.starts_at
+  spec whole = traffic.sum() * day
+  spec so_far = traffic_by(traffic, curve.starts_at, curve.ends_at, time)
+
+  claim curve.due_by(time) * whole <= budget * so_far
+  claim budget * so_far < (curve.due_by(time) + 2) * whole
+
+  if curve.starts_at < time < curve.ends_at {
+    position = (time - curve.starts_at) * traffic.size
+    slot = position / day
+    prove 0 <= slot < traffic.size
+    prove traffic[..slot + 1].sum() == traffic[..slot].sum() + traffic[slot]
+    low = curve.marks[slot]
+    high = curve.marks[slot + 1]
+    prove curve.due_by(time) == low + (high - low) * (position % day) / day
+    rounds_down_twice(
+      budget,
+      traffic.sum(),
+      traffic[..slot].sum(),
+      traffic[slot],
+      low,
+      high,
+      position % day,
+      day,
+    )
+  }
+}
+
+// Money that was due stays due, so a bid that fitted the curve is never ahead of it later.
+pub proof fn never_falls(curve: Curve, earlier: Int, later: Int) {
+  require earlier <= later
+
+  claim curve.due_by(earlier) <= curve.due_by(later)
+}
+
+// **The budget lasts.** If the day's last slot expects traffic, some money isn't due until the end.
+pub proof fn lasts_the_day(curve: Curve, budget: Money, traffic: [Int], time: Int) {
+  require Curve.new(budget, traffic, curve.starts_at, curve.ends_at) == curve
+  require budget > 0, traffic.last() is some(weight) and weight > 0, time < curve.ends_at
+
+  claim curve.due_by(time) < budget
+
+  prove traffic.sum() == traffic[..traffic.size - 1].sum() + traffic[traffic.size - 1]
+  prove curve.marks[traffic.size - 1] < budget
 }

@@ -44,3 +44,9 @@ test "what's due is the exact share, or one unit less from rounding" (
   share = budget * so_far / (traffic.sum() * 100)
   expect share - 1 <= curve_of(budget, traffic, 1000 + day).due_by(1000 + time) <= share
 }
+
+test "a curve of one slot spreads the budget over the whole day" {
+  curve = curve_of(1_000_000, [7], 86_401_000)
+  times = [1001, 1087, 43_201_000, 86_400_999]
+  expect times.map(time => curve.due_by(time)) == [0, 1, 500_000, 999_999]
+}

@@ -1,0 +1,36 @@
+// The arithmetic behind the claims in curve.stet.
+
+part of curve
+
+// Two marks are each rounded down, and so is the point that's `part / day` of the way between them.
+proof fn rounds_down_twice(
+  budget: Int,
+  total: Int,
+  before: Int,
+  weight: Int,
+  low: Int,
+  high: Int,
+  part: Int,
+  day: Int,
+) {
+  require budget >= 0, total > 0, before >= 0, weight >= 0, 0 <= part < day
+  require low == budget * before / total, high == budget * (before + weight) / total
+
+  spec due = low + (high - low) * part / day
+  spec exact = budget * (before * day + weight * part)
+
+  claim due * (total * day) <= exact < (due + 2) * (total * day)
+
+  line = low * (day - part) + high * part
+  prove low <= high
+  prove due * day <= line < (due + 1) * day
+  prove low * total <= budget * before < (low + 1) * total
+  prove high * total <= budget * (before + weight) < (high + 1) * total
+  prove low * total * (day - part)
+    <= budget * before * (day - part)
+    < (low + 1) * total * (day - part)
+  prove high * total * part <= budget * (before + weight) * part <= (high + 1) * total * part
+  prove line * total <= exact < (line + day) * total
+  prove due * day * total <= line * total
+  prove (line + day) * total <= (due + 2) * day * total
+}
