@@ -79,7 +79,10 @@ pub type Pacer {
     every auction, bid in old @ledger.bids { @ledger.bids.get(auction)?.placed_at == bid.placed_at }
   }
 
-  // **Charged once.** No call can reopen an answered bid or change its price.
+  // **Charged once.** Only a win notice charges anything.
+  claim every method except [record_win] { @ledger.spent == old @ledger.spent }
+
+  // No call can reopen an answered bid or change its price.
   claim every method {
     every auction, bid in old @ledger.bids {
       bid.standing is :open(_) or @ledger.standing(auction) == bid.standing
@@ -208,13 +211,15 @@ fn Pacer.limit_on(self, amount: Money) -> Pass? {
 export fn Pacer.record_win(edit self, auction: AuctionId, price: Int) -> Receipt {
   spec before = old @ledger
 
-  // **Charged once.** Only an open bid can be charged, and that closes it.
+  // **Charged once.** Only an open bid can be charged, and that closes it. Any other notice leaves
+  // no trace, not even in the threshold's estimate of what bids cost.
   claim if before.standing(auction) is some(:open(amount)) and 0 <= price <= amount {
     result is :accepted
       and @ledger.standing(auction) == :won(price)
       and @ledger.spent == before.spent + price
+      and @ledger.reserved == before.reserved - amount
   } else {
-    result is not :accepted and identical(@ledger, before)
+    result is not :accepted and identical(self, old self)
   }
 
   claim every other: AuctionId {
@@ -236,7 +241,7 @@ export fn Pacer.record_loss(edit self, auction: AuctionId) -> Receipt {
       and @ledger.standing(auction) == :lost
       and @ledger.available() == before.available() + amount
   } else {
-    result is not :accepted and identical(@ledger, before)
+    result is not :accepted and identical(self, old self)
   }
 
   claim every other: AuctionId {

@@ -126,6 +126,34 @@ test "an unanswered bid counts for what such bids have been costing" {
   expect pacer.current_threshold() == threshold
 }
 
+test "a repeated win doesn't make bids look dearer" {
+  var pacer = Pacer.new(choosy)
+  _ = pacer.offer(1, 40, 1000)
+  expect pacer.record_win(1, 12) == :accepted
+  expect pacer.record_win(1, 12) == :repeated
+
+  // At 12 in 40, the open bid leaves spending behind. Counted twice, it would look ahead.
+  _ = pacer.offer(2, 40, 1000)
+  _ = pacer.offer(3, 20, 1030)
+  expect pacer.current_threshold() == 29
+}
+
+test "a notice that isn't accepted leaves the whole pacer as it was" {
+  var pacer = Pacer.new(flat)
+  for auction in 1..=3 { expect pacer.offer(u64(auction), 30, 1000) is :bid(_) }
+  expect pacer.record_win(1, 20) == :accepted and pacer.record_loss(2) == :accepted
+  before = pacer
+
+  expect pacer.record_win(1, 20) == :repeated and pacer == before
+  expect pacer.record_win(1, 21) == :conflicting and pacer == before
+  expect pacer.record_win(2, 20) == :conflicting and pacer == before
+  expect pacer.record_win(3, 31) == :bad_price and pacer == before
+  expect pacer.record_win(4, 20) == :unknown_auction and pacer == before
+  expect pacer.record_loss(1) == :conflicting and pacer == before
+  expect pacer.record_loss(2) == :repeated and pacer == before
+  expect pacer.record_loss(4) == :unknown_auction and pacer == before
+}
+
 test "the threshold stops at the largest value" {
   most = Int.max_value()
   var pacer = Pacer.new(Campaign { ..flat, starting_threshold: most })
