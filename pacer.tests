@@ -116,6 +116,23 @@ test "the threshold rises when a limit turns opportunities away, even while behi
   expect pacer.current_threshold() == 35
 }
 
+test "the threshold rises when the curve or the budget turns an opportunity away" {
+  (now, reason) = each((1000, Pass.ahead_of_curve), (1998, :out_of_budget))
+  var pacer = Pacer.new(Campaign { ..choosy, budget: 50 })
+  if reason is :out_of_budget { expect pacer.restore_bid(1, 50, now) }
+  expect pacer.offer(2, 50, now + 1) == :pass(reason)
+  expect pacer.current_threshold() == 35
+}
+
+test "a bid that's too fast at midday is wanted when the day is about to end" {
+  (now, threshold) = each((1500, 31), (1990, 29))
+  var pacer = Pacer.new(choosy)
+  _ = pacer.offer(1, 1, now - 1)
+  expect pacer.current_threshold() == 29
+  _ = pacer.offer(2, 50, now)
+  expect pacer.current_threshold() == threshold
+}
+
 test "an unanswered bid counts for what such bids have been costing" {
   (price, threshold) = each((4, 29), (40, 35))
   var pacer = Pacer.new(choosy)

@@ -1,0 +1,87 @@
+// One unit is due each millisecond, and a review is due after more than 100 of them.
+const day = 1_000_000
+const usual_lead = 18_000
+
+const lowered = 29
+const held = 32
+const raised = 35
+
+// A threshold that passed an opportunity and placed bids in the 200 ms before `now`.
+fn after_placing(placed: Money, now: Milliseconds) -> Threshold {
+  var threshold = Threshold.new(held, now - 200)
+  threshold.note_opportunity(:too_low)
+  threshold.note_opportunity(:placed(placed / 2))
+  threshold.note_opportunity(:placed(placed - placed / 2))
+  threshold
+}
+
+// Returns the value after a review at `now`, when what's been spent is `behind` the curve.
+fn Threshold.review_at(edit self, now: Milliseconds, behind: Int, reserved: Money = 0) -> Money {
+  var ledger = Ledger.new(day, day, 1)
+  ledger.reserve(1, now - behind)
+  expect ledger.record_win(1, now - behind) == :accepted
+  ledger.reserve(2, reserved)
+  ledger.advance(now)
+
+  @review(ledger, Curve.new(day, [1], 0, day) else panic("the curve has traffic"), usual_lead)
+  @value
+}
+
+// The curve's own pace is 200 in each of these. The rest is the period's share of the gap.
+test "the right pace closes a gap within the lead, or by the end of the day if that's sooner" {
+  (now, pace) = each(
+    (500_000, 200 + 100),   // The lead is 90 periods.
+    (991_000, 200 + 200),   // The day has 45 left.
+    (999_000, 200 + 1800),  // It has 5.
+    (999_950, 200 + 9000),  // It has less than one, which still only asks for the gap.
+  )
+
+  var on_pace = after_placing(pace, now), too_fast = after_placing(pace + 1, now)
+  expect on_pace.review_at(now, behind: 9000) == lowered
+  expect too_fast.review_at(now, behind: 9000) == raised
+}
+
+test "the right pace is slower than the curve's while spending is ahead" {
+  (placed, value) = each((100, held), (101, raised))
+  var threshold = after_placing(placed, 500_000)
+  expect threshold.review_at(500_000, behind: -9000) == value
+}
+
+test "the threshold holds when nothing was bid and spending isn't behind" {
+  var threshold = after_placing(0, 500_000)
+  expect threshold.review_at(500_000, behind: each(0, -1, -400_000)) == held
+}
+
+test "open bids count in full until there's an answer, and then for what answers have cost" {
+  var threshold = after_placing(0, 500_000), fills_the_gap = 1000
+  if each(false, true) {
+    threshold.note_answer(40, 10)
+    fills_the_gap = 4000
+  }
+
+  var short = copy threshold
+  expect short.review_at(500_000, behind: 1000, reserved: fills_the_gap - 1) == lowered
+  expect threshold.review_at(500_000, behind: 1000, reserved: fills_the_gap) == held
+}
+
+test "the cost estimate follows about the last thousand answers" {
+  var threshold = Threshold.new(held, 0)
+  for _ in 0..10_000 { threshold.note_answer(40, 40) }
+  for _ in 0..1000 { threshold.note_answer(40, 0) }
+  expect 0.3 < threshold.paid / threshold.offered < 0.4
+}
+
+test "a review waits for its period, and the next one doesn't count the same opportunities" {
+  (outcome, value) = each((Outcome.too_low, lowered), (:limited, raised), (:placed(9000), raised))
+  var threshold = Threshold.new(held, 500_000)
+  threshold.note_opportunity(outcome)
+  expect threshold.review_at(500_100, behind: 9000) == held
+  expect threshold.review_at(500_101, behind: 9000) == value
+  expect threshold.review_at(500_202, behind: 9000) == value
+}
+
+test "the threshold can come all the way down, and stops at 1" {
+  var threshold = Threshold.new(each(1, 2), 0)
+  threshold.note_opportunity(:too_low)
+  expect threshold.review_at(500_000, behind: 9000) == 1
+}
