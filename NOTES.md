@@ -18,9 +18,10 @@
 - The server gives each auction a 64-bit id that's unique within the day. An auction gets at most one bid.
 - The first notice that's accepted for an auction is final. A later one with another price is refused.
 - A time that's earlier than one already seen counts as the later one. So if the clock jumps ahead within the day and comes back, the pacer stays at the later time, with one window's money, until the clock catches up.
-- An offer outside the day is passed, and its time is ignored. Notices are accepted at any time.
+- An offer outside the day, or for an auction that has had a bid, is passed, and its time is ignored. Notices are accepted at any time.
 - A slot with a weight of 0 adds no money, but doesn't forbid bids.
 - Money that an outage left unspent is made up as fast as the maximum rate allows. What doesn't fit before the day ends stays unspent.
 - The threshold moves by about a sixteenth, at most 180 times in each `lead_ms`, and only on an offer. It rises if bids outran the pace or a limit turned one away. Otherwise it falls if spending is behind and an opportunity was below it. For this, an unanswered bid counts for what recent bids have cost on average.
 - A bid that `restore_bid` refuses changes nothing, not even the clock.
+- A restored bid isn't held to the curve, since it was placed already. If a restart changes the traffic or `lead_ms` and the campaign is then too far ahead, offers are passed until the curve catches up.
 - A restart restores the bids, but the threshold begins again from `starting_threshold`.

@@ -79,6 +79,17 @@ pub type Pacer {
     every auction, bid in old @ledger.bids { @ledger.bids.get(auction)?.placed_at == bid.placed_at }
   }
 
+  // Only an offer moves the threshold.
+  claim every method except [offer] { @threshold.value == old @threshold.value }
+
+  // **Curve.** No call commits money further ahead than the lead. A restored bid was placed
+  // already, so it has to count even if the curve has been changed since.
+  claim every method except [restore_bid] {
+    @ledger.spent + @ledger.reserved <= old @ledger.spent + old @ledger.reserved
+      or @ledger.spent + @ledger.reserved
+        <= @curve.due_by(min(@ledger.clock + @lead, @curve.ends_at))
+  }
+
   // **Charged once.** Only a win notice charges anything.
   claim every method except [record_win] { @ledger.spent == old @ledger.spent }
 
@@ -109,6 +120,7 @@ export fn Pacer.new(campaign: Campaign) -> Pacer fails BadCampaign {
       and result.ledger.clock == 0
       and result.max_bid == campaign.max_bid
       and result.lead == campaign.lead_ms
+      and result.current_threshold() == campaign.starting_threshold
       and Curve.new(campaign.budget, campaign.traffic, campaign.starts_at_ms, campaign.ends_at_ms)
         == result.curve
   }
@@ -164,7 +176,14 @@ export fn Pacer.offer(edit self, auction: AuctionId, value: Int, now_ms: Int) ->
       and committed_between(before.bids.values(), time - before.window + 1, time) + capped
         <= before.max_per_window)
 
-  claim @ledger.spent == before.spent, before.clock <= @ledger.clock <= time
+  // An offer that's outside the day or made again leaves no trace. Any other brings the clock on.
+  claim if @curve.starts_at <= now_ms < @curve.ends_at and not before.bids.has(auction) {
+    @ledger.clock == time
+  } else {
+    identical(self, old self)
+  }
+
+  claim @ledger.spent == before.spent
   claim every other: AuctionId {
     other == auction or @ledger.bids.get(other) == before.bids.get(other)
   }
@@ -274,6 +293,7 @@ export fn Pacer.restore_bid(edit self, auction: AuctionId, amount: Int, placed_a
       and entry.standing == :open(amount)
       and entry.placed_at == placed_at_ms
       and @ledger.clock == placed_at_ms
+      and identical(@threshold, old @threshold)
   } else {
     identical(self, old self)
   }

@@ -198,6 +198,13 @@ test "a bid that the campaign couldn't have placed isn't restored" {
   expect pacer.totals().reserved == 50
 }
 
+test "bids that are restored ahead of the curve count, and offers wait for it" {
+  var pacer = Pacer.new(Campaign { ..flat, lead_ms: 10 })
+  expect pacer.restore_bid(1, 50, 1000)
+  expect pacer.offer(2, 5, 1044) == :pass(:ahead_of_curve)
+  expect pacer.offer(2, 5, 1045) == bid(5, 1045)
+}
+
 test "a restore that the rate refuses doesn't move the clock" {
   var pacer = Pacer.new(Campaign { ..flat, starts_at_ms: 0, ends_at_ms: 1000, max_per_window: 40 })
   expect not pacer.restore_bid(1, 50, 900)

@@ -58,6 +58,20 @@ pub fn Threshold.note_answer(edit self, amount: Money, price: Money) {
 
 // Compares spending with the curve and moves the threshold a step, if a review is due.
 pub fn Threshold.review(edit self, ledger: Ledger, curve: Curve, lead: Milliseconds) {
+  spec before = old self
+  spec is_due = (ledger.clock - before.period.started_at) * 180 > lead
+
+  // It moves at most 180 times in a lead, and each time by at most a sixteenth and a unit.
+  claim if is_due { @period.started_at == ledger.clock } else { identical(self, before) }
+  claim ((@value - before.value).abs() - 1) * 16 <= before.value
+
+  // It only moves for an opportunity that the move would have changed.
+  claim if @value > before.value { before.period.had_limited or before.period.placed > 0.0 }
+  claim if @value < before.value { before.period.had_too_low and not before.period.had_limited }
+  claim if is_due and before.period.had_limited {
+    @value > before.value or @value == Int.max_value()
+  }
+
   if ledger.clock - @period.started_at <= lead / reviews_per_lead { return }
 
   step = @value / step_divisor + 1
