@@ -2,8 +2,10 @@
 #include "bidder.hpp"
 
 #include <atomic>
+#include <chrono>
 #include <cstdio>
 #include <cstdlib>
+#include <latch>
 #include <thread>
 
 #define EXPECT(condition) expect(condition, #condition, __LINE__)
@@ -122,6 +124,94 @@ static void test_threads_share_one_budget() {
   EXPECT(has_totals(Bidder(campaign, nullptr, journal), 100'000, 0));
 }
 
+// As above, but a third of the auctions lose, a third get both notices at once, and every thread
+// reads the totals and the threshold as it goes.
+static void test_threads_bid_answer_and_read_at_once() {
+  pacer_Campaign campaign = flat_campaign();
+  campaign.budget = 1'000'000;
+  campaign.max_per_window = 500;
+  campaign.lead_ms = campaign.ends_at_ms;
+  std::vector<JournalEntry> journal;
+  Bidder bidder(campaign, [&](const JournalEntry &entry) { journal.push_back(entry); });
+
+  constexpr int thread_count = 8;
+  std::atomic<int> bids = 0, wins = 0, losses = 0;
+  std::latch start(thread_count);
+  std::vector<std::thread> threads;
+  for (int i = 0; i < thread_count; i++) {
+    threads.emplace_back([&, i] {
+      int64_t spent = 0, threshold = 1;
+      start.arrive_and_wait();
+      for (uint64_t auction = 0; auction < 30'000; auction++) {
+        if (is_bid(bidder.offer(auction, INT64_MAX, auction), 50)) bids++;
+        if (auction % 3 == 0 || (auction % 3 == 1 && i % 2 == 0)) {
+          if (bidder.record_win(auction, 40) == pacer_Receipt_accepted) wins++;
+        } else {
+          if (bidder.record_loss(auction) == pacer_Receipt_accepted) losses++;
+        }
+
+        // No thread goes on until its auction is answered, so at most one bid is ever open.
+        pacer_Totals totals = bidder.totals();
+        EXPECT(totals.reserved == 0 || totals.reserved == 50);
+        EXPECT(totals.spent + totals.reserved + totals.available == campaign.budget);
+        EXPECT(std::exchange(spent, totals.spent) <= totals.spent);
+
+        // No value is too low, so the threshold has no reason to fall.
+        int64_t latest = bidder.threshold();
+        EXPECT(std::exchange(threshold, latest) <= latest);
+      }
+    });
+  }
+  for (std::thread &thread : threads) thread.join();
+
+  EXPECT(bids == 30'000 && wins + losses == 30'000 && wins >= 10'000 && losses >= 10'000);
+  EXPECT(has_totals(bidder, 40 * wins, 0) && bidder.threshold() > 1);
+  EXPECT(journal.size() == 60'000);
+  EXPECT(has_totals(Bidder(campaign, nullptr, journal), 40 * wins, 0));
+}
+
+// Whether threads collide is luck, and a read that skips the lock seldom shows. So this stops each
+// kind of change in the journal, and sees that no other call gets through until it's done.
+static void test_every_call_waits_for_a_change_to_be_journaled() {
+  using Call = void (*)(Bidder &);
+  const Call changes[] = {[](Bidder &bidder) { bidder.offer(2, 30, 0); },
+                          [](Bidder &bidder) { bidder.record_win(1, 20); },
+                          [](Bidder &bidder) { bidder.record_loss(1); }};
+
+  // None of these changes the books, so the lock is all that they can wait for.
+  const Call others[] = {[](Bidder &bidder) { bidder.offer(1, 30, 0); },
+                         [](Bidder &bidder) { bidder.record_win(9, 20); },
+                         [](Bidder &bidder) { bidder.record_loss(9); },
+                         [](Bidder &bidder) { bidder.totals(); },
+                         [](Bidder &bidder) { bidder.threshold(); }};
+
+  for (Call change : changes) {
+    std::latch is_journaling(1), started(std::size(others));
+    std::atomic<size_t> finished = 0;
+    auto slow_journal = [&](const JournalEntry &) {
+      is_journaling.count_down();
+      started.wait();
+      std::this_thread::sleep_for(std::chrono::milliseconds(100));
+      EXPECT(finished == 0);
+    };
+    Bidder bidder(flat_campaign(), slow_journal, {{JournalEntry::Kind::bid, 1, 30, 0}});
+
+    std::vector<std::thread> threads;
+    for (Call other : others) {
+      threads.emplace_back([&, other] {
+        is_journaling.wait();
+        started.count_down();
+        other(bidder);
+        finished++;
+      });
+    }
+
+    change(bidder);
+    EXPECT(is_journaling.try_wait());
+    for (std::thread &thread : threads) thread.join();
+  }
+}
+
 static void test_a_win_is_remembered_after_five_million_more() {
   pacer_Campaign campaign = flat_campaign();
   campaign.budget = campaign.max_per_window = INT64_MAX;
@@ -142,6 +232,8 @@ int main() {
   test_bad_setups_are_refused();
   test_a_restart_keeps_the_books_and_the_rate();
   test_threads_share_one_budget();
+  test_threads_bid_answer_and_read_at_once();
+  test_every_call_waits_for_a_change_to_be_journaled();
   test_a_win_is_remembered_after_five_million_more();
   std::puts("bidder_test: passed");
 }
