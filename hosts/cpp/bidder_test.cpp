@@ -84,6 +84,39 @@ static void test_bad_setups_are_refused() {
   EXPECT(refusal(campaign) == "traffic has a negative weight or an unusable total");
 }
 
+static void test_a_history_that_doesnt_fit_is_refused() {
+  using enum JournalEntry::Kind;
+  const JournalEntry bad_entries[] = {{bid, 1, 30, 10}, {bid, 2, 51, 10}, {bid, 2, 30, 9},
+                                      {win, 1, 20},     {win, 1, 21},     {loss, 1},
+                                      {loss, 2}};
+  for (const JournalEntry &bad : bad_entries) {
+    EXPECT(refusal(flat_campaign(), {{bid, 1, 30, 10}, {win, 1, 20}, bad}) ==
+           "journal entry 2 doesn't fit");
+  }
+}
+
+// With the caller's own time, an offer that came out of order would stop the next restart.
+static void test_the_journal_has_the_time_that_a_bid_was_counted_at() {
+  std::vector<JournalEntry> journal;
+  Bidder bidder(flat_campaign(), [&](const JournalEntry &entry) { journal.push_back(entry); });
+  EXPECT(is_bid(bidder.offer(1, 30, 500), 30) && is_bid(bidder.offer(2, 99, 499), 50));
+  EXPECT(journal.size() == 2 && journal[1].placed_at_ms == 500);
+  EXPECT(has_totals(Bidder(flat_campaign(), nullptr, journal), 0, 80));
+}
+
+static void test_a_bid_that_cant_be_journaled_isnt_returned() {
+  Bidder bidder(flat_campaign(), [](const JournalEntry &) { throw std::runtime_error("disk full"); });
+  std::string failure;
+  try {
+    bidder.offer(1, 30, 0);
+  } catch (const std::runtime_error &error) {
+    failure = error.what();
+  }
+
+  // The lock has been let go, so other threads aren't left hanging.
+  EXPECT(failure == "disk full" && has_totals(bidder, 0, 30));
+}
+
 static void test_a_restart_keeps_the_books_and_the_rate() {
   std::vector<JournalEntry> journal;
   {
@@ -230,6 +263,9 @@ int main() {
   test_bids_and_late_notices();
   test_wild_numbers_are_answered();
   test_bad_setups_are_refused();
+  test_a_history_that_doesnt_fit_is_refused();
+  test_the_journal_has_the_time_that_a_bid_was_counted_at();
+  test_a_bid_that_cant_be_journaled_isnt_returned();
   test_a_restart_keeps_the_books_and_the_rate();
   test_threads_share_one_budget();
   test_threads_bid_answer_and_read_at_once();
