@@ -5,10 +5,14 @@ set -eu
 stet build --lib c pacer.stet -o dist/c
 
 compile() {
-  c++ -std=c++20 -O2 -Wall -Wextra -Werror -Idist/c "hosts/cpp/$1.cpp" dist/c/libpacer.a -pthread -o "dist/$1"
+  name=$1
+  shift
+  c++ -std=c++20 -O2 -Wall -Wextra -Werror -Idist/c "hosts/cpp/$name.cpp" "$@" dist/c/libpacer.a -pthread -o "dist/$name"
 }
 
-compile bidder_test
+# The tests count allocations, which takes pacer_rt.c.
+cc -O2 -c dist/c/pacer_rt.c -o dist/pacer_rt.o
+compile bidder_test dist/pacer_rt.o
 dist/bidder_test
 
 # A day of 50 million opportunities has to keep every rule, and spend 99.9% of the budget.

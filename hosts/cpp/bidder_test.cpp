@@ -259,7 +259,43 @@ static void test_a_win_is_remembered_after_five_million_more() {
   EXPECT(has_totals(bidder, 10'000'000, 0));
 }
 
+// The pause that `expected_bids` prevents is the table growing. Counting the library's allocations
+// shows that exactly, where a timer would depend on the machine.
+static std::atomic<int64_t> allocations = 0;
+
+static const pacer_Allocator counting_allocator = {
+    .allocate = [](size_t size) { return allocations++, std::malloc(size); },
+    .allocate_zeros = [](size_t size) { return allocations++, std::calloc(1, size); },
+    .resize = [](void *block, size_t size) { return allocations++, std::realloc(block, size); },
+    .release = [](void *block) { std::free(block); }};
+
+// Each bid comes with a pass and a notice.
+static int64_t allocations_while_bidding(uint64_t bids, uint32_t expected_bids) {
+  pacer_Campaign campaign = flat_campaign();
+  campaign.budget = campaign.max_per_window = INT64_MAX;
+  campaign.expected_bids = expected_bids;
+  Bidder bidder(campaign);
+
+  int64_t before = allocations;
+  for (uint64_t auction = 0; auction < bids; auction++) {
+    EXPECT(is_bid(bidder.offer(auction, 50, auction / 50), 50));
+    EXPECT(is_pass(bidder.offer(bids + auction, 0, auction / 50), pacer_Pass_low_value));
+    EXPECT((auction % 2 == 0 ? bidder.record_win(auction, 2) : bidder.record_loss(auction)) ==
+           pacer_Receipt_accepted);
+  }
+  return allocations - before;
+}
+
+static void test_the_expected_bids_allocate_nothing() {
+  for (uint32_t bids : {1, 8, 9, 64, 65, 1000, 65'536, 1'000'000}) {
+    EXPECT(allocations_while_bidding(bids, bids) == 0);
+    EXPECT(allocations_while_bidding(bids, 0) > 0);
+  }
+}
+
 int main() {
+  pacer_use_allocator(&counting_allocator);
+
   test_bids_and_late_notices();
   test_wild_numbers_are_answered();
   test_bad_setups_are_refused();
@@ -271,5 +307,6 @@ int main() {
   test_threads_bid_answer_and_read_at_once();
   test_every_call_waits_for_a_change_to_be_journaled();
   test_a_win_is_remembered_after_five_million_more();
+  test_the_expected_bids_allocate_nothing();
   std::puts("bidder_test: passed");
 }
