@@ -1,6 +1,8 @@
 // Tests the built library through Bidder.
 #include "bidder.hpp"
 
+#include <sys/resource.h>
+
 #include <atomic>
 #include <chrono>
 #include <cstdio>
@@ -293,6 +295,26 @@ static void test_the_expected_bids_allocate_nothing() {
   }
 }
 
+static long page_faults() {
+  rusage usage;
+  EXPECT(getrusage(RUSAGE_SELF, &usage) == 0);
+  return usage.ru_minflt;
+}
+
+// An offer would also pause if it were left to fill in the table's index, which allocates nothing.
+// That touches 32,768 new pages here, or 64 huge ones, where a bid needs about 3.
+static void test_no_early_offer_builds_the_index() {
+  pacer_Campaign campaign = flat_campaign();
+  campaign.budget = campaign.max_per_window = INT64_MAX;
+  campaign.expected_bids = 10'000'000;
+  Bidder bidder(campaign);
+  for (uint64_t auction = 0; auction < 10'000; auction++) {
+    long before = page_faults();
+    EXPECT(is_bid(bidder.offer(auction, 50, 0), 50));
+    EXPECT(page_faults() - before < 32);
+  }
+}
+
 int main() {
   pacer_use_allocator(&counting_allocator);
 
@@ -308,5 +330,6 @@ int main() {
   test_every_call_waits_for_a_change_to_be_journaled();
   test_a_win_is_remembered_after_five_million_more();
   test_the_expected_bids_allocate_nothing();
+  test_no_early_offer_builds_the_index();
   std::puts("bidder_test: passed");
 }
