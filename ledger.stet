@@ -251,8 +251,10 @@ fn Ledger.close(edit self, auction: AuctionId, outcome: Standing) {
     and (outcome is :lost or (outcome is :won(price) and price <= amount))
 
   open = @bids[auction]
-  closed = Entry { placed_at: open.placed_at, standing: outcome }
-  @bids[auction] = closed
+
+  // Storing a whole new entry counts as an insert, which can make a full table grow.
+  @bids[auction].standing = outcome
+  closed = @bids[auction]
   @reserved -= open.reserved()
   @spent += closed.spent()
 

@@ -245,6 +245,8 @@ export fn Pacer.record_win(edit self, auction: AuctionId, price: Int) -> Receipt
     other == auction or @ledger.bids.get(other) == before.bids.get(other)
   }
 
+  claim never allocates
+
   amount = @ledger.reserved_for(auction)
   receipt = @ledger.record_win(auction, price)
   if receipt is :accepted { @threshold.note_answer(amount, price) }
@@ -266,6 +268,8 @@ export fn Pacer.record_loss(edit self, auction: AuctionId) -> Receipt {
   claim every other: AuctionId {
     other == auction or @ledger.bids.get(other) == before.bids.get(other)
   }
+
+  claim never allocates
 
   amount = @ledger.reserved_for(auction)
   receipt = @ledger.record_loss(auction)

@@ -271,7 +271,7 @@ static const pacer_Allocator counting_allocator = {
     .resize = [](void *block, size_t size) { return allocations++, std::realloc(block, size); },
     .release = [](void *block) { std::free(block); }};
 
-// Each bid comes with a pass and a notice.
+// Each bid comes with a pass. The notices come last, when the table is at its fullest.
 static int64_t allocations_while_bidding(uint64_t bids, uint32_t expected_bids) {
   pacer_Campaign campaign = flat_campaign();
   campaign.budget = campaign.max_per_window = INT64_MAX;
@@ -282,6 +282,8 @@ static int64_t allocations_while_bidding(uint64_t bids, uint32_t expected_bids) 
   for (uint64_t auction = 0; auction < bids; auction++) {
     EXPECT(is_bid(bidder.offer(auction, 50, auction / 50), 50));
     EXPECT(is_pass(bidder.offer(bids + auction, 0, auction / 50), pacer_Pass_low_value));
+  }
+  for (uint64_t auction = 0; auction < bids; auction++) {
     EXPECT((auction % 2 == 0 ? bidder.record_win(auction, 2) : bidder.record_loss(auction)) ==
            pacer_Receipt_accepted);
   }
