@@ -4,6 +4,8 @@
 
 must not panic
 
+part proofs/replay
+
 import ./curve { Curve }
 import ./ledger { AuctionId, Ledger, Milliseconds, Money, Receipt, committed_between }
 import ./threshold { Threshold }
@@ -64,6 +66,8 @@ pub type Pacer {
   lead: Milliseconds,
 }
   claim @curve.budget() == @ledger.budget, @max_bid > 0, @ledger.max_per_window > 0
+  // No bid is dated after the day, where a restart would refuse it.
+  claim @ledger.clock < @curve.ends_at
   // The settings never change.
   claim every method {
     identical(@curve, old @curve)
