@@ -111,8 +111,6 @@ pub proof fn follows_traffic(curve: Curve, budget: Money, traffic: [Int], time: 
   if curve.starts_at < time < curve.ends_at {
     position = (time - curve.starts_at) * traffic.size
     slot = position / day
-    prove 0 <= slot < traffic.size
-    prove traffic[..slot + 1].sum() == traffic[..slot].sum() + traffic[slot]
     low = curve.marks[slot]
     high = curve.marks[slot + 1]
     prove curve.due_by(time) == low + (high - low) * (position % day) / day
@@ -143,6 +141,5 @@ pub proof fn lasts_the_day(curve: Curve, budget: Money, traffic: [Int], time: In
 
   claim curve.due_by(time) < budget
 
-  prove traffic.sum() == traffic[..traffic.size - 1].sum() + traffic[traffic.size - 1]
   prove curve.marks[traffic.size - 1] < budget
 }

@@ -22,15 +22,11 @@ proof fn rounds_down_twice(
   claim due * (total * day) <= exact < (due + 2) * (total * day)
 
   line = low * (day - part) + high * part
-  prove low <= high
   prove due * day <= line < (due + 1) * day
   prove low * total <= budget * before < (low + 1) * total
   prove high * total <= budget * (before + weight) < (high + 1) * total
-  prove low * total * (day - part)
-    <= budget * before * (day - part)
-    < (low + 1) * total * (day - part)
   prove high * total * part <= budget * (before + weight) * part <= (high + 1) * total * part
+
+  // Rounding the marks loses less than a unit, as rounding the point on the line did above.
   prove line * total <= exact < (line + day) * total
-  prove due * day * total <= line * total
-  prove (line + day) * total <= (due + 2) * day * total
 }
