@@ -4,6 +4,7 @@
 - **What if a bid is never answered?** Its money stays reserved, since freeing it on a timer would let a late win break the budget. Where an exchange sends no loss notices, the server has to report the loss itself.
 - **What if a win arrives after a loss, or costs more than the bid?** The notice is refused and nothing is charged, since that money may be promised elsewhere. If the exchange bills it anyway, the server has to take that up with the exchange.
 - **When does money count toward the maximum rate?** At the time of its bid, and not of its notice, since the library can't control when notices arrive. So a backlog of notices can raise the spent total faster than the rate.
+- **Is a restored bid held to the curve?** No, since its money was committed already, and refusing it would forget that. So if a restart changes the traffic or `lead_ms`, the campaign can be further ahead than the new settings allow. Offers are then passed until the curve catches up.
 
 ## Rules that must always hold
 1. Money spent plus money reserved for unanswered bids never exceeds the budget, to the unit.
@@ -23,5 +24,4 @@
 - Money that an outage left unspent is made up as fast as the maximum rate allows. What doesn't fit before the day ends stays unspent.
 - The threshold moves by about a sixteenth, at most 180 times in each `lead_ms`, and only on an offer. It rises if bids outran the pace or a limit turned one away. Otherwise it falls if spending is behind and an opportunity was below it. For this, an unanswered bid counts for what recent bids have cost on average.
 - A bid that `restore_bid` refuses changes nothing, not even the clock.
-- A restored bid isn't held to the curve, since it was placed already. If a restart changes the traffic or `lead_ms` and the campaign is then too far ahead, offers are passed until the curve catches up.
 - A restart restores the bids, but the threshold begins again from `starting_threshold`.

@@ -51,14 +51,27 @@ int main() {
 For any calls, with any numbers:
 - Money spent plus money reserved never exceeds the budget, and those totals equal the sums of the bids.
 - A win is charged once, and for no more than its bid. An answered bid never changes again, and a loss frees all that its bid reserved.
+- A notice or a restored bid that's refused changes nothing, not even the clock or what the threshold has learned. Nor does a repeated notice.
 - The bids placed in any `window_ms` never cost or reserve more than `max_per_window` together.
 - No bid exceeds the opportunity's value or `max_bid`.
-- No offer takes spent plus reserved past what the curve has due `lead_ms` later. No slot's share of the budget is due before that slot starts.
+- No offer takes spent plus reserved past what the curve has due `lead_ms` later.
+- At every millisecond, the curve has due the expected traffic's share of the budget, or less than two units under it. What's due never falls, and if the last slot expects traffic, the whole budget isn't due until the day ends.
 - An opportunity gets a bid exactly when it's in the day, is new, reaches the threshold and fits those limits.
-- Nothing overflows or panics.
+- Only an offer moves the threshold. A review moves it by at most a sixteenth and a unit, and there are at most 180 in any `lead_ms`.
+- A new pacer with the same campaign accepts another's bids and accepted notices, in their order, and then has the same bids and totals.
+- Nothing overflows or panics, and a notice never allocates.
+
+No rule depends on a check of its own answer at run time.
+
+### Where the proofs stop
+- They cover the Stet library, and assume that no call on a pacer overlaps one that edits it. Bidder's lock sees to that, and is only tested.
+- Time is what the server says it is. A bid is placed at the latest time that the pacer has taken in, which can be later than its own offer's.
+- A restored bid is held to the budget, the rate and `max_bid`, but not to the curve or to a value.
+- They're about one pacer's books. Saving the journal and giving it back after a restart is the server's job.
+- They don't say that the threshold is a good one. One that stayed too high would leave the budget unspent and keep every claim.
 
 ## What's only tested
-- How well the threshold steers. In simulated days with enough traffic and notices up to a minute late, spending stays within 0.5% of the budget from the curve at every hour, and makes up a three-hour outage.
-- That the curve rises evenly within a slot, and which reason is given for a pass or a refused notice.
-- That replaying a journal restores the same books.
-- The C++ code, including its locking.
+- How well the threshold steers. In simulated days with enough traffic and notices up to a minute late, spending stays within 0.5% of the budget from the curve at every hour, and makes up a three-hour outage. The pace that it aims for, its hurry at the end of the day and its estimate of what open bids will cost each have tests too.
+- Which reason is given for a pass or a refused notice.
+- That no offer allocates until there are more than `expected_bids` bids, and that none has to build the table's index. The times and sizes above were measured by hand.
+- The C++ code: what it journals, which histories it refuses, and that every call takes the lock.
