@@ -57,7 +57,7 @@ For any calls, with any numbers:
 - No offer takes spent plus reserved past what the curve has due `lead_ms` later.
 - At every millisecond, the curve has due the expected traffic's share of the budget, or less than two units under it. What's due never falls, and if the last slot expects traffic, the whole budget isn't due until the day ends.
 - An opportunity gets a bid exactly when it's in the day, is new, reaches the threshold and fits those limits.
-- Only an offer moves the threshold. A review moves it by at most a sixteenth and a unit, and there are at most 180 in any `lead_ms`.
+- Only an offer moves the threshold, by at most a sixteenth and a unit, and at most 180 times in any `lead_ms`.
 - A new pacer with the same campaign accepts another's bids and accepted notices, in their order, and then has the same bids and totals.
 - Nothing overflows or panics, and a notice never allocates.
 

@@ -86,6 +86,17 @@ pub type Pacer {
   // Only an offer moves the threshold.
   claim every method except [offer] { @threshold.value == old @threshold.value }
 
+  // It moves a step at a time, and at most 180 times in the campaign's lead.
+  claim every method {
+    if @threshold.reviewed_at() == (old @threshold).reviewed_at() {
+      @threshold.value == old @threshold.value
+    } else {
+      @threshold.reviewed_at() == @ledger.clock
+        and (@ledger.clock - (old @threshold).reviewed_at()) * 180 > @lead
+        and ((@threshold.value - old @threshold.value).abs() - 1) * 16 <= old @threshold.value
+    }
+  }
+
   // **Curve.** No call commits money further ahead than the lead. A restored bid was placed
   // already, so it has to count even if the curve has been changed since.
   claim every method except [restore_bid] {

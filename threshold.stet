@@ -42,6 +42,8 @@ pub fn Threshold.new(value: Money, now: Milliseconds) -> Threshold {
   Threshold { value, period: Period { started_at: now } }
 }
 
+pub spec fn Threshold.reviewed_at(self) -> Int { @period.started_at }
+
 pub fn Threshold.note_opportunity(edit self, outcome: Outcome) {
   match outcome {
     :too_low => @period.had_too_low = true
