@@ -41,6 +41,15 @@ static bool is_pass(pacer_Decision decision, pacer_Pass reason) {
   return decision.kind == pacer_Decision_pass && decision.pass == reason;
 }
 
+static bool throws(const std::function<void()> &call) {
+  try {
+    call();
+    return false;
+  } catch (const std::runtime_error &) {
+    return true;
+  }
+}
+
 static bool has_totals(const Bidder &bidder, int64_t spent, int64_t reserved) {
   pacer_Totals totals = bidder.totals();
   return totals.spent == spent && totals.reserved == reserved;
@@ -117,6 +126,22 @@ static void test_a_bid_that_cant_be_journaled_isnt_returned() {
 
   // The lock has been let go, so other threads aren't left hanging.
   EXPECT(failure == "disk full" && has_totals(bidder, 0, 30));
+}
+
+static void test_a_restart_survives_one_failed_write() {
+  std::vector<JournalEntry> journal;
+  bool is_full = false;
+  Bidder bidder(flat_campaign(), [&](const JournalEntry &entry) {
+    if (std::exchange(is_full, false)) throw std::runtime_error("disk full");
+    journal.push_back(entry);
+  });
+  for (uint64_t auction = 0; auction < 4; auction++) bidder.offer(auction, 50, 5000);
+  is_full = true;
+  EXPECT(throws([&] { bidder.record_loss(0); }));
+
+  // Another thread was waiting for the lock. The journal has no room in the window for its bid.
+  throws([&] { bidder.offer(4, 50, 5000); });
+  EXPECT(refusal(flat_campaign(), journal) == "");
 }
 
 static void test_a_restart_keeps_the_books_and_the_rate() {
@@ -326,6 +351,7 @@ int main() {
   test_a_history_that_doesnt_fit_is_refused();
   test_the_journal_has_the_time_that_a_bid_was_counted_at();
   test_a_bid_that_cant_be_journaled_isnt_returned();
+  test_a_restart_survives_one_failed_write();
   test_a_restart_keeps_the_books_and_the_rate();
   test_threads_share_one_budget();
   test_threads_bid_answer_and_read_at_once();
