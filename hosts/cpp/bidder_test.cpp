@@ -8,6 +8,7 @@
 #include <cstdio>
 #include <cstdlib>
 #include <latch>
+#include <random>
 #include <thread>
 
 #define EXPECT(condition) expect(condition, #condition, __LINE__)
@@ -142,6 +143,56 @@ static void test_a_restart_survives_one_failed_write() {
   // Another thread was waiting for the lock. The journal has no room in the window for its bid.
   throws([&] { bidder.offer(4, 50, 5000); });
   EXPECT(refusal(flat_campaign(), journal) == "");
+}
+
+// One write fails, before or after its entry is saved, and the threads go on calling. Whatever they
+// were told, a restart has to agree with.
+static void test_the_journal_has_every_answer_whichever_write_fails() {
+  using enum JournalEntry::Kind;
+  for (unsigned seed = 0; seed < 400; seed++) {
+    std::vector<JournalEntry> journal;
+    unsigned writes = 0, failing_write = seed / 2 % 12;
+    Bidder bidder(flat_campaign(), [&](const JournalEntry &entry) {
+      bool fails = writes++ == failing_write;
+      if (!fails || seed % 2 == 0) journal.push_back(entry);
+      if (fails) throw std::runtime_error("disk full");
+    });
+
+    std::vector<JournalEntry> told[4];
+    std::vector<std::thread> threads;
+    for (unsigned i = 0; i < std::size(told); i++) {
+      threads.emplace_back([&, i] {
+        std::mt19937 rng(seed * std::size(told) + i);
+        for (int64_t now = 5000; now < 5100; now++) {
+          throws([&] {
+            uint64_t auction = rng() % 30;
+            if (rng() % 2 == 0) {
+              if (is_bid(bidder.offer(auction, 50, now), 50)) told[i].push_back({bid, auction});
+              return;
+            }
+
+            bool is_win = rng() % 2 == 0;
+            pacer_Receipt receipt = is_win ? bidder.record_win(auction, 20) : bidder.record_loss(auction);
+            if (receipt == pacer_Receipt_accepted || receipt == pacer_Receipt_repeated) {
+              told[i].push_back({is_win ? win : loss, auction});
+            }
+          });
+        }
+      });
+    }
+    for (std::thread &thread : threads) thread.join();
+
+    EXPECT(writes > failing_write);
+    EXPECT(refusal(flat_campaign(), journal) == "");
+    Bidder restarted(flat_campaign(), nullptr, journal);
+    for (const std::vector<JournalEntry> &answers : told) {
+      for (const JournalEntry &answer : answers) {
+        EXPECT(is_pass(restarted.offer(answer.auction, 50, 6000), pacer_Pass_already_entered));
+        if (answer.kind == win) EXPECT(restarted.record_win(answer.auction, 20) == pacer_Receipt_repeated);
+        if (answer.kind == loss) EXPECT(restarted.record_loss(answer.auction) == pacer_Receipt_repeated);
+      }
+    }
+  }
 }
 
 static void test_a_restart_keeps_the_books_and_the_rate() {
@@ -351,6 +402,7 @@ int main() {
   test_a_history_that_doesnt_fit_is_refused();
   test_the_journal_has_the_time_that_a_bid_was_counted_at();
   test_a_bid_that_cant_be_journaled_isnt_returned();
+  test_the_journal_has_every_answer_whichever_write_fails();
   test_a_restart_survives_one_failed_write();
   test_a_restart_keeps_the_books_and_the_rate();
   test_threads_share_one_budget();
