@@ -44,7 +44,7 @@ int main() {
 
 - **Use one pacer for each campaign and day,** and keep yesterday's until its last notices are in.
 - **Make `window_ms` and `lead_ms` several times the usual delay of a notice,** and the window's money many times `max_bid`. Unanswered bids count in full against both, so tight settings leave money unspent.
-- **Keep a journal if the server can restart,** since a new pacer starts with the whole budget. Bidder hands each change to a function of yours, which should save it before returning, and takes those entries back in its constructor.
+- **Keep a journal if the server can restart,** since a new pacer starts with the whole budget. Bidder hands each change to a function of yours, which should save it before returning, and takes those entries back in its constructor. If your function throws, so does every later offer and notice, until you make a new Bidder from what was saved.
 - **Each bid takes about 50 bytes** until the pacer is freed, and a pass takes none. A bid and its notice together took under 0.5 µs in a run of 50 million. Set `expected_bids`, or an offer will pause whenever the table grows (270 ms at ten million bids). Running out of memory aborts the process.
 
 ## What's proved
@@ -74,4 +74,4 @@ No rule depends on a check of its own answer at run time.
 - How well the threshold steers. In simulated days with enough traffic and notices up to a minute late, spending stays within 0.5% of the budget from the curve at every hour, and makes up a three-hour outage. The pace that it aims for, its hurry at the end of the day and its estimate of what open bids will cost each have tests too.
 - Which reason is given for a pass or a refused notice.
 - That no offer allocates until there are more than `expected_bids` bids, and that none has to build the table's index. The times and sizes above were measured by hand.
-- The C++ code: what it journals, which histories it refuses, and that every call takes the lock.
+- The C++ code: what it journals, that it stops when the journal fails, which histories it refuses, and that every call takes the lock.

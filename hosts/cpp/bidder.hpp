@@ -26,7 +26,8 @@ struct JournalEntry {
 class Bidder {
  public:
   // This is called for each change to the books, in order, and before the change is returned. It
-  // mustn't call the Bidder. If it throws, make a new Bidder from the entries that were written.
+  // mustn't call the Bidder. If it throws, so does every later offer and notice. Make a new Bidder
+  // from the entries that were written, and give it the notices that threw.
   using Journal = std::function<void(const JournalEntry &)>;
 
   // `history` is what the journal was given earlier in the day. Throws std::invalid_argument if the
@@ -42,7 +43,7 @@ class Bidder {
   }
 
   pacer_Decision offer(uint64_t auction, int64_t value, int64_t now_ms) {
-    std::lock_guard lock(mutex_);
+    std::unique_lock lock = lock_for_change();
     pacer_Decision decision = pacer_Pacer_offer(&pacer_.handle, auction, value, now_ms);
     if (decision.kind == pacer_Decision_bid) {
       write({JournalEntry::Kind::bid, auction, decision.bid.amount, decision.bid.placed_at_ms});
@@ -51,14 +52,14 @@ class Bidder {
   }
 
   pacer_Receipt record_win(uint64_t auction, int64_t price) {
-    std::lock_guard lock(mutex_);
+    std::unique_lock lock = lock_for_change();
     pacer_Receipt receipt = pacer_Pacer_record_win(&pacer_.handle, auction, price);
     if (receipt == pacer_Receipt_accepted) write({JournalEntry::Kind::win, auction, price});
     return receipt;
   }
 
   pacer_Receipt record_loss(uint64_t auction) {
-    std::lock_guard lock(mutex_);
+    std::unique_lock lock = lock_for_change();
     pacer_Receipt receipt = pacer_Pacer_record_loss(&pacer_.handle, auction);
     if (receipt == pacer_Receipt_accepted) write({JournalEntry::Kind::loss, auction});
     return receipt;
@@ -117,11 +118,21 @@ class Bidder {
     return false;
   }
 
+  // Once the journal may have missed a change, any answer could depend on what a restart won't know.
+  std::unique_lock<std::mutex> lock_for_change() {
+    std::unique_lock lock(mutex_);
+    if (!is_journaled_) throw std::runtime_error("the journal failed, so this Bidder has stopped");
+    return lock;
+  }
+
   void write(const JournalEntry &entry) {
+    is_journaled_ = false;
     if (journal_) journal_(entry);
+    is_journaled_ = true;
   }
 
   mutable std::mutex mutex_;
   OwnedPacer pacer_;
   Journal journal_;
+  bool is_journaled_ = true;
 };

@@ -141,8 +141,12 @@ static void test_a_restart_survives_one_failed_write() {
   EXPECT(throws([&] { bidder.record_loss(0); }));
 
   // Another thread was waiting for the lock. The journal has no room in the window for its bid.
-  throws([&] { bidder.offer(4, 50, 5000); });
+  EXPECT(throws([&] { bidder.offer(4, 50, 5000); }));
   EXPECT(refusal(flat_campaign(), journal) == "");
+
+  Bidder restarted(flat_campaign(), nullptr, journal);
+  EXPECT(restarted.record_loss(0) == pacer_Receipt_accepted);
+  EXPECT(is_bid(restarted.offer(4, 50, 5000), 50));
 }
 
 // One write fails, before or after its entry is saved, and the threads go on calling. Whatever they
