@@ -1,0 +1,42 @@
+// Tests that the budget gets used when the maximum rate turns some opportunities away, but has room
+// for plenty of others.
+
+import random
+import ../pacer { Campaign, Pacer }
+
+const day = 30_000
+
+// The curve's pace is a quarter of the maximum rate, and a review is due about every 100 ms.
+const campaign = Campaign {
+  budget: 25 * day,
+  max_bid: 100,
+  max_per_window: 1000,
+  window_ms: 10,
+  starts_at_ms: 0,
+  ends_at_ms: day,
+  traffic: [1],
+  lead_ms: 18_000,
+  starting_threshold: 70,
+}
+
+// Besides the steady traffic, `count` opportunities arrive together every `gap` ms.
+data Extra { gap: Int, count: Int }
+
+// The steady traffic is an opportunity each millisecond, which could spend the budget twice over.
+// Every bid wins at once.
+fn percent_spent(extra: Extra, seed: Int = 7) -> Int {
+  var pacer = Pacer.new(campaign), rng = random.new(seed), auction: u64 = 0
+  for now in 0..day {
+    for _ in 0..1 + if now % extra.gap == 0 { extra.count } else { 0 } {
+      auction += 1
+      :bid(bid) = pacer.offer(auction, 1 + rng.below(100), now) else continue
+      expect pacer.record_win(auction, bid.amount) == :accepted
+    }
+  }
+
+  pacer.totals().spent * 100 / campaign.budget
+}
+
+test "a burst in every review doesn't price the campaign out of the steady traffic" {
+  expect percent_spent(Extra { gap: 100, count: 300 }) >= 99
+}
