@@ -40,3 +40,14 @@ fn percent_spent(extra: Extra, seed: Int = 7) -> Int {
 test "a burst in every review doesn't price the campaign out of the steady traffic" {
   expect percent_spent(Extra { gap: 100, count: 300 }) >= 99
 }
+
+type Gap = Int where 40 <= it <= 200
+type Count = Int where 0 <= it <= 500
+
+test "the budget gets used, however large the bursts that come with enough steady traffic" (
+  gap: Gap,
+  count: Count,
+  seed: u16,
+) {
+  expect percent_spent(Extra { gap, count }, seed) >= 99
+}
