@@ -8,7 +8,7 @@ part proofs/replay
 
 import ./curve { Curve }
 import ./ledger { AuctionId, Ledger, Milliseconds, Money, Receipt, committed_between }
-import ./threshold { Threshold }
+import ./threshold { Outcome, Threshold }
 
 // One campaign's settings for one day. Money is in whole units of the server's choosing.
 pub data Campaign {
@@ -210,12 +210,14 @@ export fn Pacer.offer(edit self, auction: AuctionId, value: Int, now_ms: Int) ->
   if value <= 0 { return :pass(:low_value) }
 
   decision = @decide(auction, value)
-  @threshold.note_opportunity(match decision {
+  outcome: Outcome = match decision {
     :bid(bid) => :placed(bid.amount)
-    :pass(:low_value) => :too_low
+    :pass(:low_value) => :too_low(@amount_for(value))
+    :pass(:at_max_rate) => :at_max_rate
     :pass(_) => :limited
-  })
+  }
 
+  @threshold.note_opportunity(outcome, @ledger)
   @threshold.review(@ledger, @curve, @lead)
   decision
 }
@@ -225,11 +227,15 @@ fn Pacer.decide(edit self, auction: AuctionId, value: Money) -> Decision {
 
   if value < @threshold.value { return :pass(:low_value) }
 
-  amount = min(min(value, @max_bid), min(@ledger.max_per_window, @ledger.available()))
+  amount = @amount_for(value)
   if @limit_on(amount) is some(limit) { return :pass(limit) }
 
   @ledger.reserve(auction, amount)
   :bid(Bid { amount, placed_at_ms: @ledger.clock })
+}
+
+fn Pacer.amount_for(self, value: Money) -> Money {
+  min(min(value, @max_bid), min(@ledger.max_per_window, @ledger.available()))
 }
 
 // A bid isn't cut to fit the curve or the window, since scraps of room would only buy losing bids.

@@ -15,10 +15,17 @@ const step_divisor = 16
 // The cost estimate follows about the last thousand answers.
 const answer_decay = 0.999
 
-// What became of an opportunity that had some value.
-pub type Outcome = too_low | limited | placed(Money)
+// What became of an opportunity that had some value. The money is its bid, placed or not.
+pub type Outcome =
+  | too_low(Money)
+  | limited  // The budget or the curve turned it away.
+  | at_max_rate
+  | placed(Money)
 
 type Move = raise | hold | lower
+
+// A part of a period that's one window long, or shorter if the review comes first.
+data Stretch { started_at: Milliseconds, too_low: F64 = 0.0, was_full: Bool = false }
 
 // What has happened since the last review.
 data Period {
@@ -26,7 +33,19 @@ data Period {
   placed: F64 = 0.0,
   had_too_low: Bool = false,
   had_limited: Bool = false,
+  stretch: Stretch,
+  // A window's money for each stretch that was full, and what was too low in those that weren't.
+  crowded: F64 = 0.0,
+  spare: F64 = 0.0,
 }
+
+fn Period.new(now: Milliseconds) -> Period {
+  Period { started_at: now, stretch: Stretch { started_at: now } }
+}
+
+// A burst can fill one window while the others stand empty. Being choosier gives up what those
+// could buy, and only spends the full one's money better, which is taken to be worth half of it.
+fn Period.was_held_back(self) -> Bool { @had_limited or @crowded / 2.0 > @spare }
 
 pub type Threshold {
   pub readonly value: Money,
@@ -39,15 +58,27 @@ pub type Threshold {
 pub fn Threshold.new(value: Money, now: Milliseconds) -> Threshold {
   require value > 0
 
-  Threshold { value, period: Period { started_at: now } }
+  Threshold { value, period: Period(now) }
 }
 
 pub spec fn Threshold.reviewed_at(self) -> Int { @period.started_at }
 
-pub fn Threshold.note_opportunity(edit self, outcome: Outcome) {
+pub fn Threshold.note_opportunity(edit self, outcome: Outcome, ledger: Ledger) {
+  if ledger.clock - @period.stretch.started_at >= ledger.window {
+    if not @period.stretch.was_full { @period.spare += @period.stretch.too_low }
+    @period.stretch = Stretch { started_at: ledger.clock }
+  }
+
   match outcome {
-    :too_low => @period.had_too_low = true
+    :too_low(amount) => {
+      @period.had_too_low = true
+      @period.stretch.too_low += F64(amount)
+    }
     :limited => @period.had_limited = true
+    :at_max_rate => {
+      if not @period.stretch.was_full { @period.crowded += F64(ledger.max_per_window) }
+      @period.stretch.was_full = true
+    }
     :placed(amount) => @period.placed += F64(amount)
   }
 }
@@ -68,9 +99,12 @@ pub fn Threshold.review(edit self, ledger: Ledger, curve: Curve, lead: Milliseco
   claim ((@value - before.value).abs() - 1) * 16 <= before.value
 
   // It only moves for an opportunity that the move would have changed.
-  claim if @value > before.value { before.period.had_limited or before.period.placed > 0.0 }
-  claim if @value < before.value { before.period.had_too_low and not before.period.had_limited }
-  claim if is_due and before.period.had_limited {
+  claim if @value > before.value { before.period.was_held_back() or before.period.placed > 0.0 }
+  claim if @value < before.value {
+    before.period.had_too_low and not before.period.was_held_back()
+  }
+
+  claim if is_due and before.period.was_held_back() {
     @value > before.value or @value == Int.max_value()
   }
 
@@ -83,14 +117,14 @@ pub fn Threshold.review(edit self, ledger: Ledger, curve: Curve, lead: Milliseco
     :lower => max(@value - step, 1)
   }
 
-  @period = Period { started_at: ledger.clock }
+  @period = Period(ledger.clock)
 }
 
 // A move needs an opportunity that it would have changed, so a quiet spell leaves the threshold
 // alone.
 fn Threshold.next_move(self, ledger: Ledger, curve: Curve, lead: Milliseconds) -> Move {
   // If the limits are turning opportunities away, it's better to choose which ones.
-  if @period.had_limited { return :raise }
+  if @period.was_held_back() { return :raise }
 
   // Unanswered bids count for what they're likely to cost. Counting them in full would leave the
   // budget unspent, and leaving them out would overshoot whenever notices are late.

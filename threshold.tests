@@ -6,12 +6,19 @@ const lowered = 29
 const held = 32
 const raised = 35
 
+// Notes an opportunity, where the rate allows 100 in each 10 ms.
+fn Threshold.note(edit self, outcome: Outcome, now: Milliseconds = 0) {
+  var ledger = Ledger.new(day, 100, 10)
+  ledger.advance(now)
+  @note_opportunity(outcome, ledger)
+}
+
 // A threshold that passed an opportunity and placed bids in the 200 ms before `now`.
 fn after_placing(placed: Money, now: Milliseconds) -> Threshold {
   var threshold = Threshold.new(held, now - 200)
-  threshold.note_opportunity(:too_low)
-  threshold.note_opportunity(:placed(placed / 2))
-  threshold.note_opportunity(:placed(placed - placed / 2))
+  threshold.note(:too_low(1))
+  threshold.note(:placed(placed / 2))
+  threshold.note(:placed(placed - placed / 2))
   threshold
 }
 
@@ -72,9 +79,10 @@ test "the cost estimate follows about the last thousand answers" {
 }
 
 test "a review waits for its period, and the next one doesn't count the same opportunities" {
-  (outcome, value) = each((Outcome.too_low, lowered), (:limited, raised), (:placed(9000), raised))
+  (outcome, value) =
+    each((Outcome.too_low(1), lowered), (:limited, raised), (:placed(9000), raised))
   var threshold = Threshold.new(held, 500_000)
-  threshold.note_opportunity(outcome)
+  threshold.note(outcome)
   expect threshold.review_at(500_100, behind: 9000) == held
   expect threshold.review_at(500_101, behind: 9000) == value
   expect threshold.review_at(500_202, behind: 9000) == value
@@ -82,6 +90,34 @@ test "a review waits for its period, and the next one doesn't count the same opp
 
 test "the threshold can come all the way down, and stops at 1" {
   var threshold = Threshold.new(each(1, 2), 0)
-  threshold.note_opportunity(:too_low)
+  threshold.note(:too_low(1))
   expect threshold.review_at(500_000, behind: 9000) == 1
+}
+
+test "a full window raises the threshold, unless half as much was too low in windows with room" {
+  (full_windows, spare, value) =
+    each((1, 0, raised), (1, 49, raised), (1, 50, lowered), (2, 99, raised), (2, 100, lowered))
+  var threshold = Threshold.new(held, 500_000)
+  threshold.note(:too_low(spare), 500_000)
+  for window in 1..=full_windows {
+    for _ in 0..3 { threshold.note(:at_max_rate, 500_000 + 10 * window) }
+  }
+
+  expect threshold.review_at(500_101, behind: 9000) == value
+}
+
+test "what was too low in a full window isn't spare" {
+  var threshold = Threshold.new(held, 500_000)
+  threshold.note(:too_low(1000), 500_000)
+  threshold.note(:at_max_rate, 500_009)
+  threshold.note(:too_low(1000), 500_009)
+  threshold.note(:too_low(1), 500_010)
+  expect threshold.review_at(500_101, behind: 9000) == raised
+}
+
+test "the curve and the budget raise the threshold, however much was too low" {
+  var threshold = Threshold.new(held, 500_000)
+  threshold.note(:too_low(1000), 500_000)
+  threshold.note(:limited, 500_010)
+  expect threshold.review_at(500_101, behind: 9000) == raised
 }
