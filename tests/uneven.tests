@@ -7,7 +7,7 @@ import ../pacer { Campaign, Pacer }
 const day = 30_000
 
 // The curve's pace is a quarter of the maximum rate, and a review is due about every 100 ms.
-const campaign = Campaign {
+const short_windows = Campaign {
   budget: 25 * day,
   max_bid: 100,
   max_per_window: 1000,
@@ -19,18 +19,20 @@ const campaign = Campaign {
   starting_threshold: 70,
 }
 
-// Besides the steady traffic, `count` opportunities arrive together every `gap` ms.
-data Extra { gap: Int, count: Int }
+// Besides the steady traffic, `count` opportunities arrive together every `gap` ms. They're like
+// the others, unless they have a `value`.
+data Extra { gap: Int, count: Int, value: Int? = none }
 
 // The steady traffic is an opportunity each millisecond, which could spend the budget twice over.
-// Every bid wins at once.
-fn percent_spent(extra: Extra, seed: Int = 7) -> Int {
+// Every bid wins at once, and no rival bids over 100.
+fn percent_spent(campaign: Campaign, extra: Extra, seed: Int = 7) -> Int {
   var pacer = Pacer.new(campaign), rng = random.new(seed), auction: u64 = 0
   for now in 0..day {
-    for _ in 0..1 + if now % extra.gap == 0 { extra.count } else { 0 } {
+    for i in 0..1 + if now % extra.gap == 0 { extra.count } else { 0 } {
       auction += 1
-      :bid(bid) = pacer.offer(auction, 1 + rng.below(100), now) else continue
-      expect pacer.record_win(auction, bid.amount) == :accepted
+      value = if i > 0 and extra.value is some(fixed) { fixed } else { 1 + rng.below(100) }
+      :bid(bid) = pacer.offer(auction, value, now) else continue
+      expect pacer.record_win(auction, min(bid.amount, 100)) == :accepted
     }
   }
 
@@ -38,7 +40,7 @@ fn percent_spent(extra: Extra, seed: Int = 7) -> Int {
 }
 
 test "a burst in every review doesn't price the campaign out of the steady traffic" {
-  expect percent_spent(Extra { gap: 100, count: 300 }) >= 99
+  expect percent_spent(short_windows, Extra { gap: 100, count: 300 }) >= 99
 }
 
 type Gap = Int where 40 <= it <= 200
@@ -49,5 +51,17 @@ test "the budget gets used, however large the bursts that come with enough stead
   count: Count,
   seed: u16,
 ) {
-  expect percent_spent(Extra { gap, count }, seed) >= 99
+  expect percent_spent(short_windows, Extra { gap, count }, seed) >= 99
+}
+
+// The rate is the same, but a window spans ten reviews, and one bid may take all of it.
+const uncapped = Campaign {
+  ..short_windows,
+  max_bid: Int.max_value(),
+  max_per_window: 100_000,
+  window_ms: 1000,
+}
+
+test "bids that are too big for the window don't price the campaign out of the steady traffic" {
+  expect percent_spent(uncapped, Extra { gap: 50, count: 1, value: 100_000 }) >= 99
 }
