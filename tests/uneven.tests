@@ -65,3 +65,14 @@ const uncapped = Campaign {
 test "bids that are too big for the window don't price the campaign out of the steady traffic" {
   expect percent_spent(uncapped, Extra { gap: 50, count: 1, value: 100_000 }) >= 99
 }
+
+type Percent = Int where 1 <= it <= 120
+
+test "the budget gets used, however much of a window the best opportunities would take" (
+  gap: Gap,
+  share: Percent,
+  seed: u16,
+) {
+  value = uncapped.max_per_window * share / 100
+  expect percent_spent(uncapped, Extra { gap, count: 1, value }, seed) >= 99
+}
