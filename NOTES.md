@@ -23,6 +23,6 @@
 - A slot with a weight of 0 adds no money, but doesn't forbid bids.
 - Money that an outage left unspent is made up as fast as the maximum rate allows. What doesn't fit before the day ends stays unspent.
 - The threshold moves by about a sixteenth, at most 180 times in each `lead_ms`, and only on an offer. It rises if bids outran the pace or a limit turned one away. Otherwise it falls if spending is behind and an opportunity was below it. For this, an unanswered bid counts for what recent bids have cost on average.
-- A burst that fills some of a review's windows isn't a reason for the threshold to rise, if half as much money was passed as too low in the other windows.
+- A burst that fills some of a review's windows isn't a reason for the threshold to rise, if half as much money was passed as too low in the other windows. Nor is a bid that the rate turns away for being more than all of its window's bids together.
 - A bid that `restore_bid` refuses changes nothing, not even the clock.
 - A restart restores the bids, but the threshold begins again from `starting_threshold`.

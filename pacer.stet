@@ -213,7 +213,7 @@ export fn Pacer.offer(edit self, auction: AuctionId, value: Int, now_ms: Int) ->
   outcome: Outcome = match decision {
     :bid(bid) => :placed(bid.amount)
     :pass(:low_value) => :too_low(@amount_for(value))
-    :pass(:at_max_rate) => :at_max_rate
+    :pass(:at_max_rate) => :at_max_rate(@amount_for(value))
     :pass(_) => :limited
   }
 

@@ -19,7 +19,7 @@ const answer_decay = 0.999
 pub type Outcome =
   | too_low(Money)
   | limited  // The budget or the curve turned it away.
-  | at_max_rate
+  | at_max_rate(Money)
   | placed(Money)
 
 type Move = raise | hold | lower
@@ -75,7 +75,9 @@ pub fn Threshold.note_opportunity(edit self, outcome: Outcome, ledger: Ledger) {
       @period.stretch.too_low += F64(amount)
     }
     :limited => @period.had_limited = true
-    :at_max_rate => {
+    // A bid that's more than all of the window's bids together wasn't crowded out by them.
+    :at_max_rate(amount) if amount > ledger.max_per_window - ledger.rate_room() => {}
+    :at_max_rate(_) => {
       if not @period.stretch.was_full { @period.crowded += F64(ledger.max_per_window) }
       @period.stretch.was_full = true
     }

@@ -6,10 +6,11 @@ const lowered = 29
 const held = 32
 const raised = 35
 
-// Notes an opportunity, where the rate allows 100 in each 10 ms.
+// Notes an opportunity, where the rate allows 100 in each 10 ms, and the window holds 60.
 fn Threshold.note(edit self, outcome: Outcome, now: Milliseconds = 0) {
   var ledger = Ledger.new(day, 100, 10)
   ledger.advance(now)
+  ledger.reserve(1, 60)
   @note_opportunity(outcome, ledger)
 }
 
@@ -100,7 +101,7 @@ test "a full window raises the threshold, unless half as much was too low in win
   var threshold = Threshold.new(held, 500_000)
   threshold.note(:too_low(spare), 500_000)
   for window in 1..=full_windows {
-    for _ in 0..3 { threshold.note(:at_max_rate, 500_000 + 10 * window) }
+    for _ in 0..3 { threshold.note(:at_max_rate(60), 500_000 + 10 * window) }
   }
 
   expect threshold.review_at(500_101, behind: 9000) == value
@@ -109,7 +110,7 @@ test "a full window raises the threshold, unless half as much was too low in win
 test "what was too low in a full window isn't spare" {
   var threshold = Threshold.new(held, 500_000)
   threshold.note(:too_low(1000), 500_000)
-  threshold.note(:at_max_rate, 500_009)
+  threshold.note(:at_max_rate(60), 500_009)
   threshold.note(:too_low(1000), 500_009)
   threshold.note(:too_low(1), 500_010)
   expect threshold.review_at(500_101, behind: 9000) == raised
@@ -120,4 +121,12 @@ test "the curve and the budget raise the threshold, however much was too low" {
   threshold.note(:too_low(1000), 500_000)
   threshold.note(:limited, 500_010)
   expect threshold.review_at(500_101, behind: 9000) == raised
+}
+
+test "a bid that's more than the window holds doesn't make it count as full" {
+  (amount, value) = each((60, raised), (61, lowered))
+  var threshold = Threshold.new(held, 500_000)
+  threshold.note(:too_low(1), 500_000)
+  threshold.note(:at_max_rate(amount), 500_000)
+  expect threshold.review_at(500_101, behind: 9000) == value
 }

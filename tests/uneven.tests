@@ -4,16 +4,14 @@
 import random
 import ../pacer { Campaign, Pacer }
 
-const day = 30_000
-
 // The curve's pace is a quarter of the maximum rate, and a review is due about every 100 ms.
 const short_windows = Campaign {
-  budget: 25 * day,
+  budget: 25 * 30_000,
   max_bid: 100,
   max_per_window: 1000,
   window_ms: 10,
   starts_at_ms: 0,
-  ends_at_ms: day,
+  ends_at_ms: 30_000,
   traffic: [1],
   lead_ms: 18_000,
   starting_threshold: 70,
@@ -27,7 +25,7 @@ data Extra { gap: Int, count: Int, value: Int? = none }
 // Every bid wins at once, and no rival bids over 100.
 fn percent_spent(campaign: Campaign, extra: Extra, seed: Int = 7) -> Int {
   var pacer = Pacer.new(campaign), rng = random.new(seed), auction: u64 = 0
-  for now in 0..day {
+  for now in 0..campaign.ends_at_ms {
     for i in 0..1 + if now % extra.gap == 0 { extra.count } else { 0 } {
       auction += 1
       value = if i > 0 and extra.value is some(fixed) { fixed } else { 1 + rng.below(100) }
@@ -54,16 +52,20 @@ test "the budget gets used, however large the bursts that come with enough stead
   expect percent_spent(short_windows, Extra { gap, count }, seed) >= 99
 }
 
-// The rate is the same, but a window spans ten reviews, and one bid may take all of it.
+// The rate is the same, but a window spans ten reviews, and one bid may take all of it. The cost
+// estimate takes dozens of reviews to get used to such bids, so the day is a real one's 96 leads.
 const uncapped = Campaign {
   ..short_windows,
+  budget: 25 * 96 * 3600,
+  ends_at_ms: 96 * 3600,
   max_bid: Int.max_value(),
-  max_per_window: 100_000,
-  window_ms: 1000,
+  max_per_window: 20_000,
+  window_ms: 200,
+  lead_ms: 3600,
 }
 
 test "bids that are too big for the window don't price the campaign out of the steady traffic" {
-  expect percent_spent(uncapped, Extra { gap: 50, count: 1, value: 100_000 }) >= 99
+  expect percent_spent(uncapped, Extra { gap: 10, count: 1, value: 20_000 }) >= 99
 }
 
 type Percent = Int where 1 <= it <= 120
@@ -73,6 +75,7 @@ test "the budget gets used, however much of a window the best opportunities woul
   share: Percent,
   seed: u16,
 ) {
+  // Reviews are five times as frequent here.
   value = uncapped.max_per_window * share / 100
-  expect percent_spent(uncapped, Extra { gap, count: 1, value }, seed) >= 99
+  expect percent_spent(uncapped, Extra { gap: gap / 5, count: 1, value }, seed) >= 99
 }
