@@ -50,6 +50,7 @@ int main() {
 ## What's proved
 For any calls, with any numbers:
 - Money spent plus money reserved never exceeds the budget, and those totals equal the sums of the bids.
+- A bid's money stays reserved until a notice for it is accepted, and no notice is refused for being late.
 - A win is charged once, and for no more than its bid. An answered bid never changes again, and a loss frees all that its bid reserved.
 - A notice or a restored bid that's refused changes nothing, not even the clock or what the threshold has learned. Nor does a repeated notice.
 - The bids placed in any `window_ms` never cost or reserve more than `max_per_window` together.

@@ -108,10 +108,13 @@ pub type Pacer {
   // **Charged once.** Only a win notice charges anything.
   claim every method except [record_win] { @ledger.spent == old @ledger.spent }
 
+  // Only a notice frees a bid's money, however long the bid has been open.
+  claim every method except [record_win, record_loss] { @ledger.reserved >= old @ledger.reserved }
+
   // No call can reopen an answered bid or change its price.
   claim every method {
     every auction, bid in old @ledger.bids {
-      bid.standing is :open(_) or @ledger.standing(auction) == bid.standing
+      bid.standing is :open(_) or @ledger.bids.get(auction)?.standing == bid.standing
     }
   }
 
@@ -253,9 +256,9 @@ export fn Pacer.record_win(edit self, auction: AuctionId, price: Int) -> Receipt
 
   // **Charged once.** Only an open bid can be charged, and that closes it. Any other notice leaves
   // no trace, not even in the threshold's estimate of what bids cost.
-  claim if before.standing(auction) is some(:open(amount)) and 0 <= price <= amount {
+  claim if before.bids.get(auction)?.standing is some(:open(amount)) and 0 <= price <= amount {
     result is :accepted
-      and @ledger.standing(auction) == :won(price)
+      and @ledger.bids.get(auction)?.standing == :won(price)
       and @ledger.spent == before.spent + price
       and @ledger.reserved == before.reserved - amount
   } else {
@@ -278,9 +281,9 @@ export fn Pacer.record_win(edit self, auction: AuctionId, price: Int) -> Receipt
 export fn Pacer.record_loss(edit self, auction: AuctionId) -> Receipt {
   spec before = old @ledger
 
-  claim if before.standing(auction) is some(:open(amount)) {
+  claim if before.bids.get(auction)?.standing is some(:open(amount)) {
     result is :accepted
-      and @ledger.standing(auction) == :lost
+      and @ledger.bids.get(auction)?.standing == :lost
       and @ledger.available() == before.available() + amount
   } else {
     result is not :accepted and identical(self, old self)

@@ -71,6 +71,14 @@ test "a win that arrives after the day has ended is charged, once" {
   expect pacer.totals() == Totals { spent: 20, reserved: 0, available: 980 }
 }
 
+test "a bid can be answered however long it has been open" {
+  most = Int.max_value()
+  var pacer = Pacer.new(Campaign { ..flat, ends_at_ms: most, lead_ms: most })
+  expect pacer.offer(1, 30, 1000) is :bid(_) and pacer.offer(2, 30, 1000) is :bid(_)
+  expect pacer.offer(3, 30, most - 1) is :bid(_) and pacer.totals().reserved == 90
+  expect pacer.record_win(1, 20) == :accepted and pacer.record_loss(2) == :accepted
+}
+
 test "bad settings are refused by name" {
   expect Pacer.new(Campaign { ..flat, budget: -1 }) fails :budget
   expect Pacer.new(Campaign { ..flat, max_bid: 0 }) fails :max_bid
