@@ -117,7 +117,7 @@ test "spending stays within 0.5% of the curve all day" {
     )
   )
 
-  for hours in 1..=24 { expect report.lead_at(hours).abs() <= 5 }
+  for hours in 1..=24 { expect report.lead_at(hours).abs() < 5 }
 }
 
 test "nearly every bid is on the best quarter of the traffic" {
@@ -127,13 +127,13 @@ test "nearly every bid is on the best quarter of the traffic" {
 
 test "with notices ten minutes late, spending stays within 2% of the curve" {
   report = run_day(Market { max_notice_delay: 600 })
-  for hours in 1..=24 { expect report.lead_at(hours).abs() <= 20 }
+  for hours in 1..=24 { expect report.lead_at(hours).abs() < 20 }
 }
 
 test "a three-hour outage is made up near the maximum rate, and never above it" {
   report = run_day(Market { outage: (9 * hour, 12 * hour) })
   expect report.lead_at(12) < -150
-  for hours in 15..=24 { expect report.lead_at(hours).abs() <= 5 }
+  for hours in 15..=24 { expect report.lead_at(hours).abs() < 5 }
   expect campaign.max_per_window * 8 / 10 <= report.busiest_window() <= campaign.max_per_window
 }
 
