@@ -68,7 +68,8 @@ No rule depends on a check of its own answer at run time.
 - They cover the Stet library, and assume that no call on a pacer overlaps one that edits it. Bidder's lock sees to that, and is only tested.
 - Time is what the server says it is. A bid is placed at the latest time that the pacer has taken in, which can be later than its own offer's.
 - A restored bid is held to the budget, the rate and `max_bid`, but not to the curve or to a value.
-- They're about one pacer's books. Saving the journal and giving it back after a restart is the server's job.
+- Money spent is what the accepted wins cost. A win that's refused, such as one after a reported loss, isn't counted even if the exchange bills it.
+- They're about one pacer's books, so the rate isn't kept across two days. Saving the journal and giving it back after a restart is the server's job.
 - They don't say that the threshold is a good one. One that stayed too high would leave the budget unspent and keep every claim.
 
 ## What's only tested
