@@ -227,3 +227,25 @@ test "a refused restore doesn't let earlier bids out of their window" {
   expect pacer.offer(3, 1, 1509) == :pass(:at_max_rate)
   expect pacer.restore_bid(3, 30, 1510)
 }
+
+// The whole budget may be committed at once, so only the cap and the rate hold bids back.
+const roomy = Campaign {
+  budget: 1000,
+  max_bid: 600,
+  max_per_window: 1000,
+  window_ms: 100,
+  starts_at_ms: 0,
+  ends_at_ms: 1_000_000,
+  traffic: [1],
+  lead_ms: 1_000_000,
+  starting_threshold: 1,
+}
+
+test "a bid is restored after the cap or the rate has been lowered" {
+  var first = Pacer.new(roomy)
+  expect first.offer(1, 600, 0) == bid(600, 0)
+
+  var second =
+    Pacer.new(each(Campaign { ..roomy, max_bid: 100 }, Campaign { ..roomy, max_per_window: 300 }))
+  expect second.restore_bid(1, 600, 0) and second.record_loss(1) == :accepted
+}

@@ -34,6 +34,16 @@ static pacer_Campaign flat_campaign() {
           .expected_bids = 100};
 }
 
+// The whole budget may be committed at once, so only the cap and the rate hold bids back.
+static pacer_Campaign roomy_campaign() {
+  pacer_Campaign campaign = flat_campaign();
+  campaign.budget = campaign.max_per_window = 1000;
+  campaign.max_bid = 600;
+  campaign.window_ms = 100;
+  campaign.ends_at_ms = campaign.lead_ms = 1'000'000;
+  return campaign;
+}
+
 static bool is_bid(pacer_Decision decision, int64_t amount) {
   return decision.kind == pacer_Decision_bid && decision.bid.amount == amount;
 }
@@ -213,6 +223,28 @@ static void test_a_restart_keeps_the_books_and_the_rate() {
   EXPECT(second.record_win(0, 40) == pacer_Receipt_repeated);
   EXPECT(is_bid(second.offer(4, 50, 50'009), 50));
   EXPECT(is_pass(second.offer(5, 11, 50'009), pacer_Pass_at_max_rate));
+}
+
+static void test_a_restart_under_a_lower_cap_and_rate() {
+  std::vector<JournalEntry> journal;
+  Bidder first(roomy_campaign(), [&](const JournalEntry &entry) { journal.push_back(entry); });
+  EXPECT(is_bid(first.offer(1, 600, 0), 600) && first.record_loss(1) == pacer_Receipt_accepted);
+  EXPECT(is_bid(first.offer(2, 500, 10), 500));
+
+  pacer_Campaign poorer = roomy_campaign();
+  poorer.budget = 599;
+  EXPECT(refusal(poorer, journal) == "journal entry 0 doesn't fit");
+
+  pacer_Campaign slower = roomy_campaign();
+  slower.max_bid = 100;
+  slower.max_per_window = 300;
+  EXPECT(refusal(slower, journal) == "");
+  Bidder second(slower, nullptr, journal);
+  EXPECT(has_totals(second, 0, 500) && second.totals().available == 500);
+  EXPECT(is_pass(second.offer(3, 250, 109), pacer_Pass_at_max_rate));
+  EXPECT(is_bid(second.offer(3, 250, 110), 100));
+  EXPECT(second.record_win(2, 450) == pacer_Receipt_accepted);
+  EXPECT(has_totals(second, 450, 100) && second.totals().available == 450);
 }
 
 // Every thread offers every auction and reports every win, as if each message came eight times.
@@ -409,6 +441,7 @@ int main() {
   test_the_journal_has_every_answer_whichever_write_fails();
   test_a_restart_survives_one_failed_write();
   test_a_restart_keeps_the_books_and_the_rate();
+  test_a_restart_under_a_lower_cap_and_rate();
   test_threads_share_one_budget();
   test_threads_bid_answer_and_read_at_once();
   test_every_call_waits_for_a_change_to_be_journaled();
