@@ -1,5 +1,6 @@
-// Proves that replaying a journal restores the books. A new pacer mirrors one with the same
-// campaign, and goes on mirroring it if it's given each bid and each accepted notice.
+// Proves that replaying a journal restores the books. A new pacer mirrors one with the same budget
+// and day, whatever its other settings, and goes on mirroring it if it's given each bid and each
+// accepted notice.
 
 part of pacer
 
@@ -7,16 +8,20 @@ part of pacer
 pub spec fn mirrors(restored: Pacer, live: Pacer) -> Bool {
   identical(restored.ledger.bids, live.ledger.bids)
     and restored.ledger.clock <= live.ledger.clock
-    and identical(restored.curve, live.curve)
-    and restored.max_bid == live.max_bid
-    and restored.ledger.max_per_window == live.ledger.max_per_window
-    and restored.ledger.window == live.ledger.window
+    and restored.ledger.budget == live.ledger.budget
+    and restored.curve.starts_at == live.curve.starts_at
+    and restored.curve.ends_at == live.curve.ends_at
 }
 
-pub fn start_both(campaign: Campaign) -> (Pacer, Pacer) {
+pub fn start_both(changed: Campaign, campaign: Campaign) -> (Pacer, Pacer) {
+  proved require changed.budget == campaign.budget
+  proved require changed.starts_at_ms == campaign.starts_at_ms
+  proved require changed.ends_at_ms == campaign.ends_at_ms
+
   claim if succeeds { mirrors(result.0, result.1) }
 
-  (Pacer.new(campaign), Pacer.new(campaign))
+  proof maps_go_by_entries()
+  (Pacer.new(changed), Pacer.new(campaign))
 }
 
 pub proof fn totals_agree(restored: Pacer, live: Pacer) {
@@ -40,6 +45,22 @@ pub fn replay_offer(
 
   :bid(bid) = live.offer(auction, value, now_ms) else return true
   restored.restore_bid(auction, bid.amount, bid.placed_at_ms)
+}
+
+// The live pacer may itself have begun from a journal.
+pub fn replay_restore(
+  edit restored: Pacer,
+  edit live: Pacer,
+  auction: AuctionId,
+  amount: Int,
+  placed_at_ms: Int,
+) -> Bool {
+  proved require mirrors(restored, live)
+
+  claim result and mirrors(restored, live)
+
+  not live.restore_bid(auction, amount, placed_at_ms)
+    or restored.restore_bid(auction, amount, placed_at_ms)
 }
 
 pub fn replay_win(edit restored: Pacer, edit live: Pacer, auction: AuctionId, price: Int) -> Bool {

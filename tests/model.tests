@@ -1,5 +1,6 @@
 // Compares the pacer with a plain list of bids, which is added up afresh for every question.
 
+import ../ledger { Receipt }
 import ../pacer { Campaign, Pacer, Pass }
 
 // The numbers are small, so that a short run meets every limit. Two units are due each millisecond.
@@ -18,7 +19,15 @@ const campaign = Campaign {
 type Auction = u64 where it < 12
 type Amount = Int where -1 <= it <= 15
 type Wait = Int where -2 <= it <= 6
-type Step = offer(Auction, Amount, Wait) | win(Auction, Amount) | lose(Auction)
+type Limit = Int where 1 <= it <= 24
+type Window = Int where 1 <= it <= 8
+
+data Limits { max_bid: Limit = 12, max_per_window: Limit = 20, window_ms: Window = 4 }
+
+type Step = offer(Auction, Amount, Wait) | win(Auction, Amount) | lose(Auction) | restart(Limits)
+
+// A loss has no price.
+type Journaled = bid(Auction, Int, Int) | notice(Auction, Int?)
 
 data Record { auction: u64, amount: Int, time: Int, price: Int? = none, is_answered: Bool = false }
 
@@ -26,27 +35,56 @@ fn Record.held(self) -> Int {
   if @is_answered { @price else 0 } else { @amount }
 }
 
-fn capped(records: [Record], value: Int) -> Int {
-  min(min(value, 12), 60 - records.sum(record => record.held()))
+fn capped(records: [Record], limits: Limits, value: Int) -> Int {
+  left = 60 - records.sum(record => record.held())
+  min(min(value, limits.max_bid), min(limits.max_per_window, left))
 }
 
 // `latest` is the latest time of any offer that was considered, including this one.
-fn reason_to_pass(records: [Record], value: Int, threshold: Int, latest: Int) -> Pass? {
+fn reason_to_pass(
+  records: [Record],
+  limits: Limits,
+  value: Int,
+  threshold: Int,
+  latest: Int,
+) -> Pass? {
   held = records.sum(record => record.held())
-  recent = records.filter(record => latest - record.time < 4).sum(record => record.held())
+  recent =
+    records.filter(record => latest - record.time < limits.window_ms).sum(record => record.held())
+  amount = capped(records, limits, value)
   if value < threshold { return :low_value }
   if held == 60 { return :out_of_budget }
-  if held + capped(records, value) > 2 * (latest + 8) { return :ahead_of_curve }
-  if recent + capped(records, value) > 20 { :at_max_rate } else { none }
+  if held + amount > 2 * (latest + 8) { return :ahead_of_curve }
+  if recent + amount > limits.max_per_window { :at_max_rate } else { none }
 }
 
-// Gives the same notice to both. A loss has no price.
-fn answer(edit pacer: Pacer, edit records: List<Record>, auction: u64, price: Int?) {
-  receipt = if price is some(paid) {
-    pacer.record_win(auction, paid)
-  } else {
-    pacer.record_loss(auction)
+fn notify(edit pacer: Pacer, auction: u64, price: Int?) -> Receipt {
+  if price is some(paid) { pacer.record_win(auction, paid) } else { pacer.record_loss(auction) }
+}
+
+fn restart(journal: [Journaled], limits: Limits) -> Pacer {
+  Limits { max_bid, max_per_window, window_ms } = limits
+  var pacer = Pacer.new(Campaign { ..campaign, max_bid, max_per_window, window_ms })
+  for entry in journal {
+    match entry {
+      :bid(auction, amount, time) => expect pacer.restore_bid(auction, amount, time)
+      :notice(auction, price) => expect notify(edit pacer, auction, price) == :accepted
+    }
   }
+
+  pacer
+}
+
+// Gives the same notice to both.
+fn answer(
+  edit pacer: Pacer,
+  edit records: List<Record>,
+  edit journal: List<Journaled>,
+  auction: Auction,
+  price: Int?,
+) {
+  receipt = notify(edit pacer, auction, price)
+  if receipt is :accepted { journal.push(:notice(auction, price)) }
 
   edit record = records.first_where(record => record.auction == auction) else {
     expect receipt == :unknown_auction
@@ -63,11 +101,11 @@ fn answer(edit pacer: Pacer, edit records: List<Record>, auction: u64, price: In
   }
 }
 
-test "the pacer agrees with a plain list of bids, and so does a replay" (
+test "the pacer agrees with a plain list of bids, across restarts with any cap and rate" (
   steps: List<Step>,
   start: Amount,
 ) {
-  var pacer = Pacer.new(campaign), replayed = Pacer.new(campaign)
+  var pacer = Pacer.new(campaign), limits = Limits {}, journal = List<Journaled>()
   var records = List<Record>(), now = 2 * start, latest = 0
 
   for step in steps {
@@ -82,29 +120,30 @@ test "the pacer agrees with a plain list of bids, and so does a replay" (
           expect decision == :pass(:already_entered)
         } else {
           latest = max(latest, now)
-          if reason_to_pass(records, value, threshold, latest) is some(reason) {
+          if reason_to_pass(records, limits, value, threshold, latest) is some(reason) {
             expect decision == :pass(reason)
           } else {
-            amount = capped(records, value)
+            amount = capped(records, limits, value)
             expect decision is :bid(bid) and bid.amount == amount and bid.placed_at_ms == latest
-            expect replayed.restore_bid(auction, amount, latest)
+            journal.push(:bid(auction, amount, latest))
             records.push(Record { auction, amount, time: latest })
           }
         }
       }
-      :win(auction, price) => {
-        answer(edit pacer, edit records, auction, price)
-        _ = replayed.record_win(auction, price)
-      }
-      :lose(auction) => {
-        answer(edit pacer, edit records, auction, none)
-        _ = replayed.record_loss(auction)
+      :win(auction, price) => answer(edit pacer, edit records, edit journal, auction, price)
+      :lose(auction) => answer(edit pacer, edit records, edit journal, auction, none)
+      :restart(changed) => {
+        limits = changed
+        pacer = restart(journal, limits)
+
+        // A pass isn't journaled, so its time is forgotten.
+        latest = records.last()?.time else 0
       }
     }
 
     totals = pacer.totals()
     expect totals.spent == records.sum(record => record.price else 0)
     expect totals.spent + totals.reserved == records.sum(record => record.held())
-    expect replayed.totals() == totals
+    expect restart(journal, limits).totals() == totals
   }
 }
