@@ -6,15 +6,14 @@
 - **When does money count toward the maximum rate?** At the time of its bid, and not of its notice, since the library can't control when notices arrive. So a backlog of notices can raise the spent total faster than the rate.
 - **Is a restored bid held to the curve?** No, since its money was committed already, and refusing it would forget that. So if a restart changes the traffic or `lead_ms`, the campaign can be further ahead than the new settings allow. Offers are then passed until the curve catches up.
 - **Does the maximum rate span two days?** No, since each day has its own pacer. A window that spans midnight can take up to twice `max_per_window`. The alternative is to hand a new pacer the last window of the old one.
-- **Can a campaign's limits be lowered during the day?** Only if the whole history fits the new ones. A restart is refused if an earlier bid, even a lost one, broke the new `max_bid`, rate or budget. The alternative is to restore under the old limits and hold only new bids to the new ones.
 - **What if the server's clock jumps ahead within the day and comes back?** The pacer stays at the later time, with one window's money, until the clock catches up. So one wrong time can stop a campaign for the day, even across a restart if that offer got a bid. The alternative is to refuse a jump, but the pacer can't tell one from an outage.
 - **Should the best opportunities come before spending the budget?** They do, when their open bids fill the window. The threshold then rises above everything else, and if they're won for far less than their bids, much of the budget stays unspent. A lower `max_bid` avoids that. The alternative is to let cheaper bids take their room.
 
 ## Rules that must always hold
 1. Money spent plus money reserved for unanswered bids never exceeds the budget, to the unit.
 2. A win is charged once, however often its notice arrives.
-3. No stretch of a day takes more than the maximum spending rate allows, even while catching up after an outage.
-4. No bid exceeds the opportunity's value or the campaign's cap.
+3. No new bid takes a window past the maximum spending rate, even while catching up after an outage. Restored bids count in full, and nothing else can overfill a window.
+4. No new bid exceeds the opportunity's value or the campaign's cap.
 5. The budget lasts the day: money is never committed further ahead of the traffic curve than the campaign allows.
 6. The budget gets used: a worthwhile opportunity that fits every limit gets a bid, and a lost bid's money comes back.
 
@@ -28,5 +27,6 @@
 - Money that an outage left unspent is made up at somewhat under the maximum rate, since open bids hold part of each window and the threshold rises whenever one fills. What isn't made up before the day ends stays unspent.
 - The threshold moves by about a sixteenth, at most 180 times in each `lead_ms`, and only on an offer. It rises if bids outran the pace or a limit turned one away. Otherwise it falls if spending is behind and an opportunity was below it. For this, an unanswered bid counts for what recent bids have cost on average.
 - A burst that fills some of a review's windows isn't a reason for the threshold to rise, if half as much money was passed as too low in the other windows. Nor is a bid that the rate turns away for being more than all of its window's bids together.
+- A restored bid is taken back whatever the cap and the rate now are, and can be won at any price up to its own amount. It's refused if it's out of order, is there already, is outside the day, or doesn't fit the budget that was left at its turn, even if it was lost later.
 - A bid that `restore_bid` refuses changes nothing, not even the clock.
 - A restart restores the bids, but the threshold begins again from `starting_threshold`.

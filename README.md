@@ -53,13 +53,13 @@ For any calls, with any numbers:
 - A bid's money stays reserved until a notice for it is accepted, and no notice is refused for being late.
 - A win is charged once, and for no more than its bid. An answered bid never changes again, and a loss frees all that its bid reserved.
 - A notice or a restored bid that's refused changes nothing, not even the clock or what the threshold has learned. Nor does a repeated notice.
-- The bids placed in any `window_ms` never cost or reserve more than `max_per_window` together.
-- No bid exceeds the opportunity's value or `max_bid`.
+- No new bid takes what the bids of any `window_ms` cost or reserve past `max_per_window`. Only a restored bid can.
+- No new bid exceeds the opportunity's value or `max_bid`.
 - No offer takes spent plus reserved past what the curve has due `lead_ms` later.
 - At every millisecond, the curve has due the expected traffic's share of the budget, or less than two units under it. What's due never falls, and if the last slot expects traffic, the whole budget isn't due until the day ends.
 - An opportunity gets a bid exactly when it's in the day, is new, reaches the threshold and fits those limits.
 - Only an offer moves the threshold, by at most a sixteenth and a unit, and at most 180 times in any `lead_ms`.
-- A new pacer with the same campaign accepts another's bids and accepted notices, in their order, and then has the same bids and totals.
+- A new pacer with the same budget and day accepts another's bids and accepted notices, in their order, whatever its other settings are. It then has the same bids and totals.
 - Nothing overflows or panics, and a notice never allocates.
 
 No rule depends on a check of its own answer at run time.
@@ -67,7 +67,7 @@ No rule depends on a check of its own answer at run time.
 ### Where the proofs stop
 - They cover the Stet library, and assume that no call on a pacer overlaps one that edits it. Bidder's lock sees to that, and is only tested.
 - Time is what the server says it is. A bid is placed at the latest time that the pacer has taken in, which can be later than its own offer's.
-- A restored bid is held to the budget, the rate and `max_bid`, but not to the curve or to a value.
+- A restored bid is held to the budget, but not to the rate, `max_bid`, the curve or a value.
 - Money spent is what the accepted wins cost. A win that's refused, such as one after a reported loss, isn't counted even if the exchange bills it.
 - They're about one pacer's books, so the rate isn't kept across two days. Saving the journal and giving it back after a restart is the server's job.
 - They don't say that the threshold is a good one. One that stayed too high would leave the budget unspent and keep every claim.

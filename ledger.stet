@@ -1,5 +1,5 @@
 // Accounts for one campaign's money, from each bid to its win or loss. Nothing else can change the
-// books, so the limits here hold whatever the pacing decides.
+// books, so the budget holds whatever the pacing decides.
 
 must not panic
 
@@ -58,13 +58,8 @@ pub type Ledger {
   claim @spent == @bids.values().sum(bid => bid.spent())
   claim @reserved == @bids.values().sum(bid => bid.reserved())
 
-  // **Rate.** No window holds more than the maximum, wherever it starts.
-  claim every start: Int {
-    committed_between(@bids.values(), start, start + @window - 1) <= @max_per_window
-  }
-
   claim @recent == committed_between(@bids.values(), @clock - @window + 1, @clock)
-  claim @recent <= @max_per_window, @first_recent <= @bids.size
+  claim @first_recent <= @bids.size
   claim every i, bid in @bids.values() {
     bid.placed_at <= @clock and (i >= @first_recent) == (bid.placed_at > @clock - @window)
   }
@@ -118,21 +113,12 @@ pub fn Ledger.reserved_for(self, auction: AuctionId) -> Money {
 // Returns the money that's neither spent nor reserved.
 pub fn Ledger.available(self) -> Money { @budget - @spent - @reserved }
 
-// Returns the largest bid that the maximum rate allows at the ledger's time.
-pub fn Ledger.rate_room(self) -> Money {
+// Returns the largest bid that the maximum rate allows at the ledger's time. It's negative if the
+// window is overfilled.
+pub fn Ledger.rate_room(self) -> Int {
   claim result == @max_per_window - committed_between(@bids.values(), @clock - @window + 1, @clock)
 
   @max_per_window - @recent
-}
-
-// Returns what `rate_room` would be at a later time, without moving the clock there.
-pub fn Ledger.rate_room_at(self, now: Milliseconds) -> Money {
-  proved require now >= @clock
-
-  claim result == @max_per_window - committed_between(@bids.values(), now - @window + 1, now)
-
-  (_, recent) = @window_ending_at(now)
-  @max_per_window - recent
 }
 
 // Moves the clock forward to `now`. An earlier time is ignored, so that setting the server's clock
@@ -177,9 +163,10 @@ proof fn window_is_tail(bids: [Entry], from: Int, first: Int, last: Int) {
     == bids[from..].sum(bid => bid.spent() + bid.reserved())
 }
 
-// Sets money aside for a new bid, at the ledger's time.
+// Sets money aside for a bid, at the ledger's time. It counts toward the rate even if it overfills
+// the window.
 pub fn Ledger.reserve(edit self, auction: AuctionId, amount: Money) {
-  proved require not @bids.has(auction), amount <= @available(), amount <= @rate_room()
+  proved require not @bids.has(auction), amount <= @available()
 
   claim @bids.get(auction) == Entry { placed_at: @clock, standing: :open(amount) }
   claim every other: AuctionId {

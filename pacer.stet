@@ -13,9 +13,9 @@ import ./threshold { Outcome, Threshold }
 // One campaign's settings for one day. Money is in whole units of the server's choosing.
 pub data Campaign {
   budget: Int,
-  // The cap on any one bid.
+  // The cap on any one new bid.
   max_bid: Int,
-  // The maximum spending rate: the bids of any `window_ms` cost at most `max_per_window`.
+  // The maximum spending rate: no new bid takes the bids of any `window_ms` past `max_per_window`.
   max_per_window: Int,
   window_ms: Int,
   // The day includes its start and not its end.
@@ -105,6 +105,10 @@ pub type Pacer {
         <= @curve.due_by(min(@ledger.clock + @lead, @curve.ends_at))
   }
 
+  // **Rate.** No call takes a window past the maximum, wherever it starts, or adds to one that's
+  // past it already. A restored bid may have been placed under a higher rate.
+  claim every method except [restore_bid] { keeps_rate(old @ledger, @ledger) }
+
   // **Charged once.** Only a win notice charges anything.
   claim every method except [record_win] { @ledger.spent == old @ledger.spent }
 
@@ -117,6 +121,14 @@ pub type Pacer {
       bid.standing is :open(_) or @ledger.bids.get(auction)?.standing == bid.standing
     }
   }
+
+spec fn keeps_rate(before: Ledger, after: Ledger) -> Bool {
+  every start: Int {
+    last = start + before.window - 1
+    committed_between(after.bids.values(), start, last)
+      <= max(before.max_per_window, committed_between(before.bids.values(), start, last))
+  }
+}
 
 export fn Pacer.new(campaign: Campaign) -> Pacer fails BadCampaign {
   claim succeeds
@@ -303,18 +315,15 @@ export fn Pacer.record_loss(edit self, auction: AuctionId) -> Receipt {
 
 // Puts back a bid that an earlier run of the server placed. After a restart, give a new pacer the
 // day's bids and notices in their first order, before any offer. Returns false, and changes
-// nothing, if the bid is out of order, is already there, or doesn't fit the day, the cap, the
-// budget or the rate.
+// nothing, if the bid is out of order, is already there, or doesn't fit the day or the budget. The
+// cap, the rate and the curve only limit new bids, which have to allow for this one in full.
 export fn Pacer.restore_bid(edit self, auction: AuctionId, amount: Int, placed_at_ms: Int) -> Bool {
   spec before = old @ledger
 
   claim result
     == (max(@curve.starts_at, before.clock) <= placed_at_ms < @curve.ends_at
       and not before.bids.has(auction)
-      and 0 < amount <= min(@max_bid, before.available())
-      and committed_between(before.bids.values(), placed_at_ms - before.window + 1, placed_at_ms)
-          + amount
-        <= before.max_per_window)
+      and 0 < amount <= before.available())
 
   claim if result {
     @ledger.bids.get(auction) is some(entry)
@@ -331,11 +340,7 @@ export fn Pacer.restore_bid(edit self, auction: AuctionId, amount: Int, placed_a
   }
 
   if not max(@curve.starts_at, @ledger.clock) <= placed_at_ms < @curve.ends_at { return false }
-  if @ledger.bids.has(auction) or not 0 < amount <= min(@max_bid, @ledger.available()) {
-    return false
-  }
-
-  if amount > @ledger.rate_room_at(placed_at_ms) { return false }
+  if @ledger.bids.has(auction) or not 0 < amount <= @ledger.available() { return false }
 
   @ledger.advance(placed_at_ms)
   @ledger.reserve(auction, amount)

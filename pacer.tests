@@ -195,13 +195,13 @@ test "restored bids hold their money and their rate, and can be answered" {
   expect pacer.record_win(1, 40) == :repeated and pacer.record_win(2, 30) == :accepted
 }
 
-test "a bid that the campaign couldn't have placed isn't restored" {
-  var pacer = Pacer.new(Campaign { ..flat, budget: 90, max_per_window: 60 })
-  expect not pacer.restore_bid(1, 51, 1500) and not pacer.restore_bid(1, 10, 999)
+test "a bid isn't restored twice, out of order, outside the day or beyond the budget" {
+  var pacer = Pacer.new(Campaign { ..flat, budget: 90 })
+  expect not pacer.restore_bid(1, 91, 1500) and not pacer.restore_bid(1, 10, 999)
   expect pacer.restore_bid(1, 50, 1500)
 
   (auction, amount, time) =
-    each((1, 5, 1500), (2, 0, 1500), (2, 5, 1499), (2, 5, 2000), (2, 11, 1509), (2, 41, 1600))
+    each((1, 5, 1500), (2, 0, 1500), (2, 5, 1499), (2, 5, 2000), (2, 41, 1600))
   expect not pacer.restore_bid(u64(auction), amount, time)
   expect pacer.totals().reserved == 50
 }
@@ -213,9 +213,9 @@ test "bids that are restored ahead of the curve count, and offers wait for it" {
   expect pacer.offer(2, 5, 1045) == bid(5, 1045)
 }
 
-test "a restore that the rate refuses doesn't move the clock" {
-  var pacer = Pacer.new(Campaign { ..flat, starts_at_ms: 0, ends_at_ms: 1000, max_per_window: 40 })
-  expect not pacer.restore_bid(1, 50, 900)
+test "a restore that the budget refuses doesn't move the clock" {
+  var pacer = Pacer.new(Campaign { ..flat, starts_at_ms: 0, ends_at_ms: 1000 })
+  expect not pacer.restore_bid(1, 1001, 900)
   if each(false, true) { expect pacer.restore_bid(2, 10, 200) }
   expect pacer.offer(3, 30, 200) == bid(30, 200)
 }
@@ -223,7 +223,7 @@ test "a restore that the rate refuses doesn't move the clock" {
 test "a refused restore doesn't let earlier bids out of their window" {
   var pacer = Pacer.new(Campaign { ..flat, max_per_window: 60 })
   expect pacer.restore_bid(1, 30, 1500) and pacer.restore_bid(2, 30, 1505)
-  expect not pacer.restore_bid(3, 31, 1510)
+  expect not pacer.restore_bid(3, 941, 1510)
   expect pacer.offer(3, 1, 1509) == :pass(:at_max_rate)
   expect pacer.restore_bid(3, 30, 1510)
 }
@@ -248,4 +248,13 @@ test "a bid is restored after the cap or the rate has been lowered" {
   var second =
     Pacer.new(each(Campaign { ..roomy, max_bid: 100 }, Campaign { ..roomy, max_per_window: 300 }))
   expect second.restore_bid(1, 600, 0) and second.record_loss(1) == :accepted
+}
+
+test "a restored bid counts in full in a window that it overfills, and can be won for all of it" {
+  var pacer = Pacer.new(Campaign { ..roomy, max_bid: 100, max_per_window: 300 })
+  expect pacer.restore_bid(1, 500, 10) and pacer.restore_bid(2, 250, 20)
+  expect pacer.record_loss(2) == :accepted and pacer.offer(3, 50, 30) == :pass(:at_max_rate)
+  expect pacer.record_win(1, 501) == :bad_price and pacer.record_win(1, 500) == :accepted
+  expect pacer.offer(3, 50, 109) == :pass(:at_max_rate)
+  expect pacer.offer(3, 250, 110) == bid(100, 110)
 }

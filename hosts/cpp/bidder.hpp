@@ -31,7 +31,7 @@ class Bidder {
   using Journal = std::function<void(const JournalEntry &)>;
 
   // `history` is what the journal was given earlier in the day. Throws std::invalid_argument if the
-  // campaign is bad, or the history doesn't fit it.
+  // campaign is bad, or the history doesn't fit its day or its budget.
   explicit Bidder(const pacer_Campaign &campaign, Journal journal = nullptr,
                   const std::vector<JournalEntry> &history = {})
       : pacer_(campaign), journal_(std::move(journal)) {

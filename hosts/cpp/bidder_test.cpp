@@ -108,8 +108,8 @@ static void test_bad_setups_are_refused() {
 
 static void test_a_history_that_doesnt_fit_is_refused() {
   using enum JournalEntry::Kind;
-  const JournalEntry bad_entries[] = {{bid, 1, 30, 10}, {bid, 2, 51, 10}, {bid, 2, 30, 9},
-                                      {win, 1, 20},     {win, 1, 21},     {loss, 1},
+  const JournalEntry bad_entries[] = {{bid, 1, 30, 10}, {bid, 2, 99'981, 10}, {bid, 2, 30, 9},
+                                      {win, 1, 20},     {win, 1, 21},         {loss, 1},
                                       {loss, 2}};
   for (const JournalEntry &bad : bad_entries) {
     EXPECT(refusal(flat_campaign(), {{bid, 1, 30, 10}, {win, 1, 20}, bad}) ==
