@@ -258,3 +258,35 @@ test "a restored bid counts in full in a window that it overfills, and can be wo
   expect pacer.offer(3, 50, 109) == :pass(:at_max_rate)
   expect pacer.offer(3, 250, 110) == bid(100, 110)
 }
+
+test "a win after a reported loss is charged, once" {
+  var pacer = Pacer.new(roomy)
+  expect pacer.offer(1, 600, 0) == bid(600, 0) and pacer.record_loss(1) == :accepted
+  expect pacer.record_win(1, 601) == :bad_price and pacer.record_win(1, -1) == :bad_price
+  expect pacer.record_loss(1) == :repeated
+  expect pacer.record_win(1, 500) == :accepted
+  expect pacer.totals() == Totals { spent: 500, reserved: 0, available: 500 }
+
+  before = pacer
+  expect pacer.record_win(1, 500) == :repeated
+  expect pacer.record_win(1, 400) == :conflicting and pacer.record_loss(1) == :conflicting
+  expect pacer == before
+}
+
+test "a late win counts toward the rate at the time of its bid, even if that overfills a window" {
+  var pacer = Pacer.new(Campaign { ..roomy, max_per_window: 600 })
+  expect pacer.offer(1, 600, 0) == bid(600, 0) and pacer.record_loss(1) == :accepted
+  expect pacer.offer(2, 400, 10) == bid(400, 10)
+  expect pacer.record_win(1, 300) == :accepted
+  expect pacer.totals() == Totals { spent: 300, reserved: 400, available: 300 }
+  expect pacer.offer(3, 100, 99) == :pass(:at_max_rate)
+  expect pacer.offer(3, 100, 100) == bid(100, 100)
+}
+
+test "a late win counts toward the curve" {
+  var pacer = Pacer.new(Campaign { ..roomy, lead_ms: 500_000 })
+  expect pacer.offer(1, 400, 0) == bid(400, 0) and pacer.record_loss(1) == :accepted
+  expect pacer.record_win(1, 400) == :accepted
+  expect pacer.offer(2, 101, 0) == :pass(:ahead_of_curve)
+  expect pacer.offer(3, 100, 0) == bid(100, 0)
+}

@@ -19,3 +19,7 @@ dist/bidder_test
 compile demo
 dist/demo 50000 > dist/demo.txt
 grep -E ' \$(999\.[0-9]+|1000\.00) spent$' dist/demo.txt
+
+# With a tenth of the wins first reported as losses, the bill has to be between $990 and $1,010.
+dist/demo --late-wins > dist/demo.txt
+grep -E ' \$((99|100)[0-9]\.[0-9]+|1010\.00) spent$' dist/demo.txt
