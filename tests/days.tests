@@ -29,6 +29,8 @@ data Market {
   seconds_per_unit: Int = 4,
   value_scale: F64 = 1.0,
   max_notice_delay: Int = 60,
+  // The share of wins that are first reported as losses, and how much later their notices come.
+  late_wins: (F64, Int) = (0.0, 0),
   // No opportunities or notices arrive from the first time until the second.
   outage: (Int, Int) = (0, 0),
 }
@@ -41,7 +43,8 @@ data Report { spent_by_second: List<Int>, bids: Int = 0, top_quarter_bids: Int =
 fn run_day(market: Market) -> Report {
   var pacer = Pacer.new(campaign), rng = random.new(7), auction: u64 = 0
   var report = Report { spent_by_second: List.filled(day, 0) }
-  var notices = List.filled(day + 2 * market.max_notice_delay + 1, List<Notice>())
+  var notices =
+    List.filled(day + 2 * market.max_notice_delay + market.late_wins.1 + 1, List<Notice>())
   var delivered = 0
 
   for second in 0..notices.size {
@@ -65,13 +68,22 @@ fn run_day(market: Market) -> Report {
       rival = price_of(market, 1.0 + quality / 2.0 + rng.normal())
       price = if bid.amount >= rival { some(rival) } else { none }
       report.spent_by_second[second] += price else 0
+      (late_share, lateness) = market.late_wins
+      if price is not none and late_share > 0.0 and rng.chance(late_share) {
+        gave_up = second + 1 + rng.below(market.max_notice_delay)
+        notices[gave_up].push(Notice { auction, price: none })
+        notices[gave_up + lateness].push(Notice { auction, price })
+        continue
+      }
+
       for _ in 0..if rng.chance(0.1) { 2 } else { 1 } {
         notices[second + 1 + rng.below(market.max_notice_delay)].push(Notice { auction, price })
       }
     }
   }
 
-  expect pacer.totals().spent == report.spent_by_second.sum() and pacer.totals().reserved == 0
+  bill = report.spent_by_second.sum()
+  expect pacer.totals().spent == min(bill, campaign.budget) and pacer.totals().reserved == 0
   report
 }
 
@@ -128,6 +140,11 @@ test "nearly every bid is on the best quarter of the traffic" {
 test "with notices ten minutes late, spending stays within 2% of the curve" {
   report = run_day(Market { max_notice_delay: 600 })
   for hours in 1..=24 { expect report.lead_at(hours).abs() < 20 }
+}
+
+test "with up to half of the wins reported as losses first, the bill stays within 1% of the curve" {
+  report = run_day(Market { late_wins: (each(0.01, 0.1, 0.5), each(1, 300)) })
+  for hours in 1..=24 { expect report.lead_at(hours).abs() < 10 }
 }
 
 test "a three-hour outage is made up near the maximum rate, and never above it" {

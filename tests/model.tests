@@ -53,7 +53,7 @@ fn reason_to_pass(
     records.filter(record => latest - record.time < limits.window_ms).sum(record => record.held())
   amount = capped(records, limits, value)
   if value < threshold { return :low_value }
-  if held == 60 { return :out_of_budget }
+  if held >= 60 { return :out_of_budget }
   if held + amount > 2 * (latest + 8) { return :ahead_of_curve }
   if recent + amount > limits.max_per_window { :at_max_rate } else { none }
 }
@@ -91,7 +91,9 @@ fn answer(
     return
   }
 
-  if record.is_answered {
+  // The exchange bills a win whatever the server reported before it.
+  is_first_win = record.price is none and price is not none
+  if record.is_answered and not is_first_win {
     expect receipt == if record.price == price { :repeated } else { :conflicting }
   } else if price is some(paid) and not 0 <= paid <= record.amount {
     expect receipt == :bad_price
@@ -142,8 +144,10 @@ test "the pacer agrees with a plain list of bids, across restarts with any cap a
     }
 
     totals = pacer.totals()
-    expect totals.spent == records.sum(record => record.price else 0)
-    expect totals.spent + totals.reserved == records.sum(record => record.held())
+    bill = records.sum(record => record.price else 0)
+    expect bill + totals.reserved == records.sum(record => record.held())
+    expect totals.spent == min(bill, 60 - totals.reserved)
+    expect totals.available == max(60 - totals.reserved - bill, 0)
     expect restart(journal, limits).totals() == totals
   }
 }
