@@ -8,7 +8,7 @@ The server offers each opportunity with its value and the time, and gets a cappe
     c++ -std=c++20 -O2 -Idist/c hosts/cpp/demo.cpp dist/c/libpacer.a -pthread -o dist/demo
     dist/demo
 
-The demo runs a $1,000 day with a two-hour outage, and prints the curve, the spending and the threshold for each hour. test/hosts.sh builds and runs the C++ tests.
+The demo runs a $1,000 day with a two-hour outage, and prints the curve, the spending and the threshold for each hour. With `--late-wins` it has no outage, and a tenth of its wins are first reported as losses. test/hosts.sh builds and runs the C++ tests.
 
 ## Use it
 dist/c/pacer.h is the C interface, and documents each setting and answer. hosts/cpp/bidder.hpp is a small class around it that threads can share. Build this like the demo, adding `-Ihosts/cpp`:
@@ -44,18 +44,20 @@ int main() {
 
 - **Use one pacer for each campaign and day,** and keep yesterday's until its last notices are in.
 - **Make `window_ms` and `lead_ms` several times the usual delay of a notice,** and the window's money many times `max_bid`. Unanswered bids count in full against both, so tight settings leave money unspent.
+- **Report a loss early only if you can bear an overrun.** A *late win*, which follows a reported loss, is charged, but its money may have gone to other bids. What the budget can't cover is the totals' `overrun`, so the bill is `spent` plus `overrun`. Bidding stops until freed money has paid it off. The bill, or a window, can end up over its limit by as much as the late wins that were still to come.
 - **Keep a journal if the server can restart,** since a new pacer starts with the whole budget. Bidder hands each change to a function of yours, which should save it before returning, and takes those entries back in its constructor. If your function throws, so does every later offer and notice, until you make a new Bidder from what was saved.
 - **Each bid takes about 50 bytes** until the pacer is freed, and a pass takes none. A bid and its notice together took under 0.5 µs in a run of 50 million. Set `expected_bids`, or an offer will pause whenever the table grows (270 ms at ten million bids). Running out of memory aborts the process.
 
 ## What's proved
 For any calls, with any numbers:
-- Money spent plus money reserved never exceeds the budget, and those totals equal the sums of the bids.
+- Money spent plus money reserved never exceeds the budget. Reserved is the sum of the open bids, and spent plus overrun is the sum of the accepted wins' prices.
+- Only a late win causes an overrun or adds to one. While there is one, no money is available, no bid is placed or restored, and a new opportunity in the day that reaches the threshold is passed as `out_of_budget`.
 - A bid's money stays reserved until a notice for it is accepted, and no notice is refused for being late.
-- A win is charged once, and for no more than its bid. An answered bid never changes again, and a loss frees all that its bid reserved.
+- A bid's first win at a price from 0 to its amount is charged, even after a loss, unless a 64-bit total would overflow. No other win is. A won bid never changes again, a lost one can only be won, and a loss frees all that its bid reserved.
 - A notice or a restored bid that's refused changes nothing, not even the clock or what the threshold has learned. Nor does a repeated notice.
-- No new bid takes what the bids of any `window_ms` cost or reserve past `max_per_window`. Only a restored bid can.
+- No new bid takes what the bids of any `window_ms` cost or reserve past `max_per_window`. Only a late win or a restored bid can.
 - No new bid exceeds the opportunity's value or `max_bid`.
-- No offer takes spent plus reserved past what the curve has due `lead_ms` later.
+- No offer takes the bill plus reserved past what the curve has due `lead_ms` later.
 - At every millisecond, the curve has due the expected traffic's share of the budget, or less than two units under it. What's due never falls, and if the last slot expects traffic, the whole budget isn't due until the day ends.
 - An opportunity gets a bid exactly when it's in the day, is new, reaches the threshold and fits those limits.
 - Only an offer moves the threshold, by at most a sixteenth and a unit, and at most 180 times in any `lead_ms`.
@@ -68,12 +70,12 @@ No rule depends on a check of its own answer at run time.
 - They cover the Stet library, and assume that no call on a pacer overlaps one that edits it. Bidder's lock sees to that, and is only tested.
 - Time is what the server says it is. A bid is placed at the latest time that the pacer has taken in, which can be later than its own offer's.
 - A restored bid is held to the budget, but not to the rate, `max_bid`, the curve or a value.
-- Money spent is what the accepted wins cost. A win that's refused, such as one after a reported loss, isn't counted even if the exchange bills it.
+- The bill is what the accepted wins cost. A win that's refused, such as one above its bid, isn't counted even if the exchange bills it.
 - They're about one pacer's books, so the rate isn't kept across two days. Saving the journal and giving it back after a restart is the server's job.
 - They don't say that the threshold is a good one. One that stayed too high would leave the budget unspent and keep every claim.
 
 ## What's only tested
-- How well the threshold steers. In simulated days with enough traffic and notices up to a minute late, spending stays within 0.5% of the budget from the curve at every hour, and makes up a three-hour outage. Bursts that fill up to a quarter of the windows, or bids that are too big for one, leave at most 1% unspent, where notices are prompt and the other traffic could spend the budget twice over. The pace that it aims for, its hurry at the end of the day and its estimate of what open bids will cost each have tests too.
-- Which reason is given for a pass or a refused notice.
+- How well the threshold steers. In simulated days with enough traffic and notices up to a minute late, spending stays within 0.5% of the budget from the curve at every hour, and makes up a three-hour outage. With up to half of the wins reported as losses five minutes before their notices, the bill stays within 1%. Bursts that fill up to a quarter of the windows, or bids that are too big for one, leave at most 1% unspent, where notices are prompt and the other traffic could spend the budget twice over. The pace that it aims for, its hurry at the end of the day and its estimate of what open bids will cost, late wins included, each have tests too.
+- Which reason is given for a refused notice, or for a pass when there's no overrun.
 - That no offer allocates until there are more than `expected_bids` bids, and that none has to build the table's index. The times and sizes above were measured by hand.
 - The C++ code: what it journals, that it stops when the journal fails, which histories it refuses, and that every call takes the lock.

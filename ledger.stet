@@ -12,20 +12,21 @@ pub type Milliseconds = Int where it >= 0
 // The server's name for an auction.
 pub type AuctionId = u64
 
-// Where a bid stands. An open one holds its amount, and a won one the price that was paid.
-pub type Standing = open(Money) | won(Money) | lost
+// Where a bid stands. A won one has the price that was paid, and the others have the bid's amount.
+// A lost one holds no money, but a late win for it may still come.
+pub type Standing = open(Money) | won(Money) | lost(Money)
 
 // What came of a win or loss notice. Only `accepted` changes anything.
 pub type Receipt =
   | accepted
   | repeated         // The same notice came before.
-  | conflicting      // An earlier notice gave another outcome or price, and that one stands.
-  | bad_price        // The price is negative or above the bid, which stays open.
+  | conflicting      // The bid was won, and this is a loss or another price. The win stands.
+  | bad_price        // The price is negative, above the bid, or would overflow the totals.
   | unknown_auction  // No bid was placed in this auction.
 
 pub data Entry { placed_at: Milliseconds, standing: Standing }
 
-pub fn Entry.spent(self) -> Money {
+pub fn Entry.billed(self) -> Money {
   if @standing is :won(price) { price } else { 0 }
 }
 
@@ -35,14 +36,15 @@ pub fn Entry.reserved(self) -> Money {
 
 // The money that the bids placed from `first` to `last` have spent or may yet spend.
 pub spec fn committed_between(bids: [Entry], first: Int, last: Int) -> Int {
-  bids.sum(bid => if first <= bid.placed_at <= last { bid.spent() + bid.reserved() } else { 0 })
+  bids.sum(bid => if first <= bid.placed_at <= last { bid.billed() + bid.reserved() } else { 0 })
 }
 
 pub type Ledger {
   pub readonly budget: Money,
   pub readonly max_per_window: Money,
   pub readonly window: Milliseconds,
-  pub readonly spent: Money = 0,
+  // The prices of all the wins, whether or not the budget covers them.
+  pub readonly billed: Money = 0,
   pub readonly reserved: Money = 0,
   // The latest time that the ledger was told of.
   pub readonly clock: Milliseconds = 0,
@@ -53,9 +55,9 @@ pub type Ledger {
   first_recent: Size = 0,
   recent: Money = 0,
 } where window > 0
-  // **Budget.** The totals are those of the bids, and together they fit the budget.
-  claim @spent + @reserved <= @budget
-  claim @spent == @bids.values().sum(bid => bid.spent())
+  // **Budget.** The totals are those of the bids, and the budget covers every open one.
+  claim @reserved <= @budget, @billed + @reserved <= Int.max_value()
+  claim @billed == @bids.values().sum(bid => bid.billed())
   claim @reserved == @bids.values().sum(bid => bid.reserved())
 
   claim @recent == committed_between(@bids.values(), @clock - @window + 1, @clock)
@@ -92,7 +94,7 @@ fn table_for(expected_bids: u32) -> Map<AuctionId, Entry> {
   var bids = Map<AuctionId, Entry>()
   bids.reserve(expected_bids)
   for auction in 0..min(expected_bids, 64) {
-    bids[u64(auction)] = Entry { placed_at: 0, standing: :lost }
+    bids[u64(auction)] = Entry { placed_at: 0, standing: :lost(0) }
   }
 
   while not bids.is_empty() {
@@ -106,12 +108,14 @@ fn table_for(expected_bids: u32) -> Map<AuctionId, Entry> {
 
 pub fn Ledger.standing(self, auction: AuctionId) -> Standing? { @bids.get(auction)?.standing }
 
-pub fn Ledger.reserved_for(self, auction: AuctionId) -> Money {
-  if @standing(auction) is some(:open(amount)) { amount } else { 0 }
-}
+// Returns the part of the bill that the budget covers, besides the open bids.
+pub fn Ledger.spent(self) -> Money { min(@billed, @budget - @reserved) }
+
+// Returns the rest of the bill.
+pub fn Ledger.overrun(self) -> Money { @billed - @spent() }
 
 // Returns the money that's neither spent nor reserved.
-pub fn Ledger.available(self) -> Money { @budget - @spent - @reserved }
+pub fn Ledger.available(self) -> Money { @budget - @spent() - @reserved }
 
 // Returns the largest bid that the maximum rate allows at the ledger's time. It's negative if the
 // window is overfilled.
@@ -125,7 +129,7 @@ pub fn Ledger.rate_room(self) -> Int {
 // back can't open a window a second time.
 pub fn Ledger.advance(edit self, now: Milliseconds) {
   claim @clock == max(old @clock, now)
-  claim identical(@bids, old @bids), @spent == old @spent, @reserved == old @reserved
+  claim identical(@bids, old @bids), @billed == old @billed, @reserved == old @reserved
 
   if now <= @clock { return }
 
@@ -144,10 +148,10 @@ fn Ledger.window_ending_at(self, now: Milliseconds) -> (Size, Money) {
   proof window_is_tail(@bids.values(), @first_recent, @clock - @window + 1, @clock)
   var first = @first_recent, recent = @recent
   while first < @bids.size and @bids.value_at(first).placed_at <= now - @window {
-    invariant recent == @bids.values()[first..].sum(bid => bid.spent() + bid.reserved())
+    invariant recent == @bids.values()[first..].sum(bid => bid.billed() + bid.reserved())
     decreases @bids.size - first
 
-    recent -= @bids.value_at(first).spent() + @bids.value_at(first).reserved()
+    recent -= @bids.value_at(first).billed() + @bids.value_at(first).reserved()
     first += 1
   }
 
@@ -160,7 +164,7 @@ proof fn window_is_tail(bids: [Entry], from: Int, first: Int, last: Int) {
   require every i, bid in bids { (i >= from) == (first <= bid.placed_at <= last) }
 
   claim committed_between(bids, first, last)
-    == bids[from..].sum(bid => bid.spent() + bid.reserved())
+    == bids[from..].sum(bid => bid.billed() + bid.reserved())
 }
 
 // Sets money aside for a bid, at the ledger's time. It counts toward the rate even if it overfills
@@ -173,22 +177,33 @@ pub fn Ledger.reserve(edit self, auction: AuctionId, amount: Money) {
     other == auction or @bids.get(other) == (old @bids).get(other)
   }
 
-  claim @reserved == old @reserved + amount, @spent == old @spent, @clock == old @clock
+  claim @reserved == old @reserved + amount, @billed == old @billed, @clock == old @clock
 
   @bids[auction] = Entry { placed_at: @clock, standing: :open(amount) }
   @reserved += amount
   @recent += amount
 }
 
-// Charges a won bid its price, and frees the rest of its reservation.
+// Whether a win at this price has to be accepted. This reads the bids themselves, and not through
+// `standing` as the code does.
+pub spec fn Ledger.can_charge(self, auction: AuctionId, price: Int) -> Bool {
+  bid = @bids.get(auction) else return false
+  match bid.standing {
+    :open(amount) => 0 <= price <= amount
+    :lost(amount) => 0 <= price <= amount and @billed + @reserved + price <= Int.max_value()
+    :won(_) => false
+  }
+}
+
+// Charges a won bid its price, even if it was reported lost, and frees any reservation.
 pub fn Ledger.record_win(edit self, auction: AuctionId, price: Int) -> Receipt {
   spec before = (old self).standing(auction)
 
-  // **Charged once.** Only an open bid can be charged, and that closes it.
-  claim (result is :accepted) == (before is some(:open(amount)) and 0 <= price <= amount)
+  // **Charged once.** Only a bid that hasn't been won can be charged, and then it has been.
+  claim (result is :accepted) == (old self).can_charge(auction, price)
   claim (result is :repeated) == (before is some(:won(paid)) and paid == price)
   claim if result is :accepted {
-    @standing(auction) is some(:won(paid)) and paid == price and @spent == old @spent + price
+    @standing(auction) is some(:won(paid)) and paid == price and @billed == old @billed + price
   } else {
     identical(self, old self)
   }
@@ -200,11 +215,16 @@ pub fn Ledger.record_win(edit self, auction: AuctionId, price: Int) -> Receipt {
   match @standing(auction) else return :unknown_auction {
     :open(amount) => {
       if not 0 <= price <= amount { return :bad_price }
-      @close(auction, :won(price))
+      @settle(auction, :won(price))
+      :accepted
+    }
+    :lost(amount) => {
+      if not 0 <= price <= min(amount, Int.max_value() - @billed - @reserved) { return :bad_price }
+      @settle(auction, :won(price))
       :accepted
     }
     :won(paid) if paid == price => :repeated
-    :won(_) | :lost => :conflicting
+    :won(_) => :conflicting
   }
 }
 
@@ -212,40 +232,43 @@ pub fn Ledger.record_win(edit self, auction: AuctionId, price: Int) -> Receipt {
 pub fn Ledger.record_loss(edit self, auction: AuctionId) -> Receipt {
   claim if (old self).standing(auction) is some(:open(amount)) {
     result is :accepted
-      and @standing(auction) is some(:lost)
+      and @standing(auction) == :lost(amount)
       and @reserved == old @reserved - amount
   } else {
     result is not :accepted and identical(self, old self)
   }
 
-  claim @spent == old @spent
+  claim @billed == old @billed
   claim every other: AuctionId {
     other == auction or @bids.get(other) == (old @bids).get(other)
   }
 
   match @standing(auction) else return :unknown_auction {
-    :open(_) => {
-      @close(auction, :lost)
+    :open(amount) => {
+      @settle(auction, :lost(amount))
       :accepted
     }
-    :lost => :repeated
+    :lost(_) => :repeated
     :won(_) => :conflicting
   }
 }
 
-fn Ledger.close(edit self, auction: AuctionId, outcome: Standing) {
-  proved require @standing(auction) is some(:open(amount))
-    and (outcome is :lost or (outcome is :won(price) and price <= amount))
+fn Ledger.settle(edit self, auction: AuctionId, outcome: Standing) {
+  proved require match outcome {
+    :won(price) => @can_charge(auction, price)
+    :lost(_) => @standing(auction) is some(:open(_))
+    :open(_) => false
+  }
 
-  open = @bids[auction]
+  before = @bids[auction]
 
   // Storing a whole new entry counts as an insert, which can make a full table grow.
   @bids[auction].standing = outcome
-  closed = @bids[auction]
-  @reserved -= open.reserved()
-  @spent += closed.spent()
+  after = @bids[auction]
+  @reserved -= before.reserved()
+  @billed += after.billed()
 
-  // The refund goes to the window that the bid was placed in. Crediting an old bid's to the current
-  // window would let a backlog of losses lift the rate limit.
-  if open.placed_at > @clock - @window { @recent -= open.reserved() - closed.spent() }
+  // A refund or a late win goes to the window that the bid was placed in. Crediting an old bid's
+  // refund to the current window would let a backlog of losses lift the rate limit.
+  if before.placed_at > @clock - @window { @recent += after.billed() - before.reserved() }
 }

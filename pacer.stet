@@ -49,13 +49,21 @@ pub type Pass =
   | outside_day
   | already_entered  // This auction has had a bid.
   | low_value        // It's below the threshold.
-  | out_of_budget    // All of it is spent or reserved.
+  | out_of_budget    // All of it is spent or reserved, as it is whenever there's an overrun.
   | ahead_of_curve
   | at_max_rate
 
 pub type Decision = bid(Bid) | pass(Pass)
 
-pub data Totals { spent: Money, reserved: Money, available: Money }
+// The first three add up to the budget. The accepted wins cost `spent` plus `overrun`.
+pub data Totals {
+  spent: Money,
+  reserved: Money,
+  available: Money,
+  // Money billed that the budget can't cover, because a late win's had gone to other bids. Whatever
+  // a notice frees pays this off before any becomes available.
+  overrun: Money,
+}
 
 // Paces one campaign for one day. Calls that edit it must not overlap with any other call on it.
 pub type Pacer {
@@ -98,27 +106,41 @@ pub type Pacer {
   }
 
   // **Curve.** No call commits money further ahead than the lead. A restored bid was placed
-  // already, so it has to count even if the curve has been changed since.
-  claim every method except [restore_bid] {
-    @ledger.spent + @ledger.reserved <= old @ledger.spent + old @ledger.reserved
-      or @ledger.spent + @ledger.reserved
+  // already, so it has to count even if the curve has been changed since. So does a late win, and
+  // record_win claims this rule and the next two of any other win.
+  claim every method except [restore_bid, record_win] {
+    @ledger.billed + @ledger.reserved <= old @ledger.billed + old @ledger.reserved
+      or @ledger.billed + @ledger.reserved
         <= @curve.due_by(min(@ledger.clock + @lead, @curve.ends_at))
   }
 
   // **Rate.** No call takes a window past the maximum, wherever it starts, or adds to one that's
   // past it already. A restored bid may have been placed under a higher rate.
-  claim every method except [restore_bid] { keeps_rate(old @ledger, @ledger) }
+  claim every method except [restore_bid, record_win] { keeps_rate(old @ledger, @ledger) }
+
+  // **Budget.** No call causes an overrun or adds to one.
+  claim every method except [record_win] { @ledger.overrun() <= (old @ledger).overrun() }
+
+  // No bid is placed or restored while there's an overrun.
+  claim every method {
+    if old @ledger.billed + old @ledger.reserved > @ledger.budget {
+      @ledger.bids.size == (old @ledger.bids).size
+    }
+  }
 
   // **Charged once.** Only a win notice charges anything.
-  claim every method except [record_win] { @ledger.spent == old @ledger.spent }
+  claim every method except [record_win] { @ledger.billed == old @ledger.billed }
 
   // Only a notice frees a bid's money, however long the bid has been open.
   claim every method except [record_win, record_loss] { @ledger.reserved >= old @ledger.reserved }
 
-  // No call can reopen an answered bid or change its price.
+  // No call can reopen an answered bid or change its price. A lost one can only be won.
   claim every method {
     every auction, bid in old @ledger.bids {
-      bid.standing is :open(_) or @ledger.bids.get(auction)?.standing == bid.standing
+      now = @ledger.bids.get(auction)?.standing
+      bid.standing is :open(_)
+        or now == bid.standing
+        or (bid.standing is :lost(amount) and now is some(:won(price)) and price <= amount)
     }
   }
 
@@ -192,7 +214,7 @@ export fn Pacer.offer(edit self, auction: AuctionId, value: Int, now_ms: Int) ->
 
   // **Curve.** A bid never takes the campaign further ahead than its lead.
   claim if result is :bid(_) {
-    @ledger.spent + @ledger.reserved <= @curve.due_by(min(time + @lead, @curve.ends_at))
+    @ledger.billed + @ledger.reserved <= @curve.due_by(min(time + @lead, @curve.ends_at))
   }
 
   // **No idle budget.** There's a bid exactly when the value is enough and every limit allows it.
@@ -201,10 +223,17 @@ export fn Pacer.offer(edit self, auction: AuctionId, value: Int, now_ms: Int) ->
       and not before.bids.has(auction)
       and value >= (old self).current_threshold()
       and capped > 0
-      and before.spent + before.reserved + capped
+      and before.billed + before.reserved + capped
         <= @curve.due_by(min(time + @lead, @curve.ends_at))
       and committed_between(before.bids.values(), time - before.window + 1, time) + capped
         <= before.max_per_window)
+
+  // An overrun is the reason given to any opportunity that would otherwise be considered.
+  claim if before.billed + before.reserved > before.budget {
+    result is :pass(:outside_day | :already_entered)
+      or result
+        == :pass(if value < (old self).current_threshold() { :low_value } else { :out_of_budget })
+  }
 
   // An offer that's outside the day or made again leaves no trace. Any other brings the clock on.
   claim if @curve.starts_at <= now_ms < @curve.ends_at and not before.bids.has(auction) {
@@ -213,7 +242,7 @@ export fn Pacer.offer(edit self, auction: AuctionId, value: Int, now_ms: Int) ->
     identical(self, old self)
   }
 
-  claim @ledger.spent == before.spent
+  claim @ledger.billed == before.billed
   claim every other: AuctionId {
     other == auction or @ledger.bids.get(other) == before.bids.get(other)
   }
@@ -258,23 +287,33 @@ fn Pacer.limit_on(self, amount: Money) -> Pass? {
   if @ledger.available() == 0 { return :out_of_budget }
 
   allowed = @curve.due_by(@ledger.clock + min(@lead, @curve.ends_at - @ledger.clock))
-  if amount > allowed - @ledger.spent - @ledger.reserved { return :ahead_of_curve }
+  if amount > allowed - @ledger.billed - @ledger.reserved { return :ahead_of_curve }
   if amount > @ledger.rate_room() { :at_max_rate } else { none }
 }
 
-// Charges a won auction its price. Notices may come in any order, and after the day has ended.
+// Charges a won auction its price. Notices may come in any order, and after the day has ended. A
+// late win, which follows a reported loss, is charged even if that causes an overrun.
 export fn Pacer.record_win(edit self, auction: AuctionId, price: Int) -> Receipt {
   spec before = old @ledger
+  spec standing = before.bids.get(auction)?.standing
 
-  // **Charged once.** Only an open bid can be charged, and that closes it. Any other notice leaves
-  // no trace, not even in the threshold's estimate of what bids cost.
-  claim if before.bids.get(auction)?.standing is some(:open(amount)) and 0 <= price <= amount {
+  // **Charged once.** Only a bid that hasn't been won can be charged, and then it has been. Any
+  // other notice leaves no trace, not even in the threshold's estimate of what bids cost.
+  claim if before.can_charge(auction, price) {
     result is :accepted
       and @ledger.bids.get(auction)?.standing == :won(price)
-      and @ledger.spent == before.spent + price
-      and @ledger.reserved == before.reserved - amount
+      and @ledger.billed == before.billed + price
+      and @ledger.reserved
+        == before.reserved - if standing is some(:open(amount)) { amount } else { 0 }
   } else {
     result is not :accepted and identical(self, old self)
+  }
+
+  // Only a late win can go past the curve, the rate or the budget.
+  claim if standing is not some(:lost(_)) {
+    @ledger.billed + @ledger.reserved <= before.billed + before.reserved
+      and keeps_rate(before, @ledger)
+      and @ledger.overrun() <= before.overrun()
   }
 
   claim every other: AuctionId {
@@ -283,20 +322,28 @@ export fn Pacer.record_win(edit self, auction: AuctionId, price: Int) -> Receipt
 
   claim never allocates
 
-  amount = @ledger.reserved_for(auction)
+  earlier = @ledger.standing(auction)
   receipt = @ledger.record_win(auction, price)
-  if receipt is :accepted { @threshold.note_answer(amount, price) }
+  if receipt is :accepted {
+    if earlier is some(:open(amount)) {
+      @threshold.note_answer(amount, price)
+    } else {
+      @threshold.note_late_win(price)
+    }
+  }
+
   receipt
 }
 
-// Frees the money of a bid that lost. This is final: a later win for the auction is refused.
+// Frees the money of a bid that lost. A win that comes later is still charged.
 export fn Pacer.record_loss(edit self, auction: AuctionId) -> Receipt {
   spec before = old @ledger
 
   claim if before.bids.get(auction)?.standing is some(:open(amount)) {
     result is :accepted
-      and @ledger.bids.get(auction)?.standing == :lost
-      and @ledger.available() == before.available() + amount
+      and @ledger.bids.get(auction)?.standing == :lost(amount)
+      and @ledger.reserved == before.reserved - amount
+      and @ledger.available() - @ledger.overrun() == before.available() - before.overrun() + amount
   } else {
     result is not :accepted and identical(self, old self)
   }
@@ -307,9 +354,9 @@ export fn Pacer.record_loss(edit self, auction: AuctionId) -> Receipt {
 
   claim never allocates
 
-  amount = @ledger.reserved_for(auction)
+  earlier = @ledger.standing(auction)
   receipt = @ledger.record_loss(auction)
-  if receipt is :accepted { @threshold.note_answer(amount, 0) }
+  if earlier is some(:open(amount)) { @threshold.note_answer(amount, 0) }
   receipt
 }
 
@@ -350,9 +397,18 @@ export fn Pacer.restore_bid(edit self, auction: AuctionId, amount: Int, placed_a
 export fn Pacer.totals(self) -> Totals {
   // **Budget.** Every unit is in exactly one of these, and none of them is negative.
   claim result.spent + result.reserved + result.available == @ledger.budget
-  claim result.spent == @ledger.spent, result.reserved == @ledger.reserved
+  claim result.reserved == @ledger.reserved
 
-  Totals { spent: @ledger.spent, reserved: @ledger.reserved, available: @ledger.available() }
+  // **Charged once.** The whole bill is shown, and none of it is overrun while money is available.
+  claim result.spent + result.overrun == @ledger.billed
+  claim result.overrun == 0 or result.available == 0
+
+  Totals {
+    spent: @ledger.spent(),
+    reserved: @ledger.reserved,
+    available: @ledger.available(),
+    overrun: @ledger.overrun(),
+  }
 }
 
 // Returns the least value that the next opportunity needs in order to get a bid.

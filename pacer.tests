@@ -18,7 +18,7 @@ test "a bid is the value, up to the campaign's cap" {
   expect pacer.offer(1, 30, 1000) == bid(30, 1000)
   expect pacer.offer(2, Int.max_value(), 1000) == bid(50, 1000)
   expect pacer.offer(3, each(0, -1, Int.min_value()), 1000) == :pass(:low_value)
-  expect pacer.totals() == Totals { spent: 0, reserved: 80, available: 920 }
+  expect pacer.totals() == Totals { spent: 0, reserved: 80, available: 920, overrun: 0 }
 }
 
 test "a busy first moment only gets the lead's money, counting unanswered bids" {
@@ -68,7 +68,7 @@ test "a win that arrives after the day has ended is charged, once" {
   _ = pacer.offer(1, 30, 1999)
   _ = pacer.offer(2, 30, 2000)
   expect pacer.record_win(1, 20) == :accepted and pacer.record_win(1, 20) == :repeated
-  expect pacer.totals() == Totals { spent: 20, reserved: 0, available: 980 }
+  expect pacer.totals() == Totals { spent: 20, reserved: 0, available: 980, overrun: 0 }
 }
 
 test "a bid can be answered however long it has been open" {
@@ -171,7 +171,7 @@ test "a notice that isn't accepted leaves the whole pacer as it was" {
 
   expect pacer.record_win(1, 20) == :repeated and pacer == before
   expect pacer.record_win(1, 21) == :conflicting and pacer == before
-  expect pacer.record_win(2, 20) == :conflicting and pacer == before
+  expect pacer.record_win(2, 31) == :bad_price and pacer == before
   expect pacer.record_win(3, 31) == :bad_price and pacer == before
   expect pacer.record_win(4, 20) == :unknown_auction and pacer == before
   expect pacer.record_loss(1) == :conflicting and pacer == before
@@ -190,7 +190,7 @@ test "restored bids hold their money and their rate, and can be answered" {
   var pacer = Pacer.new(Campaign { ..flat, max_per_window: 80 })
   expect pacer.restore_bid(1, 50, 1500) and pacer.record_win(1, 40) == :accepted
   expect pacer.restore_bid(2, 30, 1501)
-  expect pacer.totals() == Totals { spent: 40, reserved: 30, available: 930 }
+  expect pacer.totals() == Totals { spent: 40, reserved: 30, available: 930, overrun: 0 }
   expect pacer.offer(3, 11, 1502) == :pass(:at_max_rate)
   expect pacer.record_win(1, 40) == :repeated and pacer.record_win(2, 30) == :accepted
 }
@@ -265,7 +265,7 @@ test "a win after a reported loss is charged, once" {
   expect pacer.record_win(1, 601) == :bad_price and pacer.record_win(1, -1) == :bad_price
   expect pacer.record_loss(1) == :repeated
   expect pacer.record_win(1, 500) == :accepted
-  expect pacer.totals() == Totals { spent: 500, reserved: 0, available: 500 }
+  expect pacer.totals() == Totals { spent: 500, reserved: 0, available: 500, overrun: 0 }
 
   before = pacer
   expect pacer.record_win(1, 500) == :repeated
@@ -278,7 +278,7 @@ test "a late win counts toward the rate at the time of its bid, even if that ove
   expect pacer.offer(1, 600, 0) == bid(600, 0) and pacer.record_loss(1) == :accepted
   expect pacer.offer(2, 400, 10) == bid(400, 10)
   expect pacer.record_win(1, 300) == :accepted
-  expect pacer.totals() == Totals { spent: 300, reserved: 400, available: 300 }
+  expect pacer.totals() == Totals { spent: 300, reserved: 400, available: 300, overrun: 0 }
   expect pacer.offer(3, 100, 99) == :pass(:at_max_rate)
   expect pacer.offer(3, 100, 100) == bid(100, 100)
 }
@@ -289,4 +289,50 @@ test "a late win counts toward the curve" {
   expect pacer.record_win(1, 400) == :accepted
   expect pacer.offer(2, 101, 0) == :pass(:ahead_of_curve)
   expect pacer.offer(3, 100, 0) == bid(100, 0)
+}
+
+fn Pacer.money(self) -> (Money, Money, Money, Money) {
+  totals = @totals()
+  (totals.spent, totals.reserved, totals.available, totals.overrun)
+}
+
+test "an overrun stops the bidding, and freed money pays it off first" {
+  var pacer = Pacer.new(roomy)
+  expect pacer.offer(1, 600, 0) == bid(600, 0) and pacer.record_loss(1) == :accepted
+  expect pacer.offer(2, 600, 200) == bid(600, 200) and pacer.offer(3, 600, 400) == bid(400, 400)
+  expect pacer.record_win(1, 500) == :accepted and pacer.money() == (0, 1000, 0, 500)
+  expect pacer.offer(4, 50, 600) == :pass(:out_of_budget)
+  expect pacer.record_loss(3) == :accepted and pacer.money() == (400, 600, 0, 100)
+
+  (price, money) = each((300, (800, 0, 200, 0)), (600, (1000, 0, 0, 100)))
+  expect pacer.record_win(2, price) == :accepted and pacer.money() == money
+  expect pacer.offer(4, 50, 700) == if price == 300 { bid(50, 700) } else { :pass(:out_of_budget) }
+}
+
+test "a late win can't take the totals past the largest number" {
+  most = Int.max_value()
+  var pacer = Pacer.new(Campaign { ..roomy, budget: most, max_bid: most, max_per_window: most })
+  expect pacer.offer(1, most, 0) == bid(most, 0) and pacer.record_loss(1) == :accepted
+  expect pacer.offer(2, most, 0) == bid(most, 0)
+  expect pacer.record_win(1, 1) == :bad_price
+  expect pacer.record_win(1, 0) == :accepted and pacer.money() == (0, most, 0, 0)
+}
+
+test "a late win for a bid that has left the window doesn't count in the current one" {
+  var pacer = Pacer.new(Campaign { ..roomy, max_per_window: 300 })
+  expect pacer.offer(1, 300, 0) == bid(300, 0) and pacer.record_loss(1) == :accepted
+  expect pacer.offer(2, 100, 100) == bid(100, 100) and pacer.record_win(1, 300) == :accepted
+  expect pacer.offer(3, 200, 100) == bid(200, 100)
+}
+
+test "a loss and then a late win leave the pacer as a prompt win would, cost estimate and all" {
+  var prompt = Pacer.new(choosy)
+  expect prompt.offer(1, 40, 1000) is :bid(_) and prompt.offer(2, 40, 1000) is :bid(_)
+  expect prompt.record_win(1, 10) == :accepted
+
+  var late = copy prompt
+  price = each(0, 25, 40)
+  expect prompt.record_win(2, price) == :accepted
+  expect late.record_loss(2) == :accepted and late.record_win(2, price) == :accepted
+  expect late == prompt
 }

@@ -91,6 +91,12 @@ pub fn Threshold.note_answer(edit self, amount: Money, price: Money) {
   @paid = @paid * answer_decay + F64(price)
 }
 
+// Corrects the price of an answer that was noted as a loss. A backlog of these can outweigh the
+// answers that are still remembered, but no bid costs more than it offered.
+pub fn Threshold.note_late_win(edit self, price: Money) {
+  @paid = min(@paid + F64(price), @offered)
+}
+
 // Compares spending with the curve and moves the threshold a step, if a review is due.
 pub fn Threshold.review(edit self, ledger: Ledger, curve: Curve, lead: Milliseconds) {
   spec before = old self
@@ -132,7 +138,7 @@ fn Threshold.next_move(self, ledger: Ledger, curve: Curve, lead: Milliseconds) -
   // budget unspent, and leaving them out would overshoot whenever notices are late.
   cost_per_unit = if @offered > 0.0 { @paid / @offered } else { 1.0 }
   due = curve.due_by(ledger.clock)
-  shortfall = F64(due - ledger.spent) - F64(ledger.reserved) * cost_per_unit
+  shortfall = F64(due - ledger.billed) - F64(ledger.reserved) * cost_per_unit
 
   // The right pace is the curve's, plus enough to close the gap within the lead or the day.
   elapsed = ledger.clock - @period.started_at

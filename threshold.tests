@@ -79,6 +79,13 @@ test "the cost estimate follows about the last thousand answers" {
   expect 0.3 < threshold.paid / threshold.offered < 0.4
 }
 
+test "a backlog of late wins doesn't make bids look dearer than their amounts" {
+  var threshold = Threshold.new(held, 0)
+  for _ in 0..10_000 { threshold.note_answer(40, 0) }
+  for _ in 0..10_000 { threshold.note_late_win(40) }
+  expect threshold.paid == threshold.offered
+}
+
 test "a review waits for its period, and the next one doesn't count the same opportunities" {
   (outcome, value) =
     each((Outcome.too_low(1), lowered), (:limited, raised), (:placed(9000), raised))

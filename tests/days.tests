@@ -84,6 +84,9 @@ fn run_day(market: Market) -> Report {
 
   bill = report.spent_by_second.sum()
   expect pacer.totals().spent == min(bill, campaign.budget) and pacer.totals().reserved == 0
+  expect pacer.totals().overrun
+    == if market.late_wins.0 > 0.0 { max(bill - campaign.budget, 0) } else { 0 }
+  expect pacer.totals().spent + pacer.totals().overrun == bill
   report
 }
 

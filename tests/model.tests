@@ -147,6 +147,7 @@ test "the pacer agrees with a plain list of bids, across restarts with any cap a
     bill = records.sum(record => record.price else 0)
     expect bill + totals.reserved == records.sum(record => record.held())
     expect totals.spent == min(bill, 60 - totals.reserved)
+    expect totals.spent + totals.overrun == bill
     expect totals.available == max(60 - totals.reserved - bill, 0)
     expect restart(journal, limits).totals() == totals
   }

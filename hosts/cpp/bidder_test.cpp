@@ -3,6 +3,7 @@
 
 #include <sys/resource.h>
 
+#include <algorithm>
 #include <atomic>
 #include <chrono>
 #include <cstdio>
@@ -61,9 +62,9 @@ static bool throws(const std::function<void()> &call) {
   }
 }
 
-static bool has_totals(const Bidder &bidder, int64_t spent, int64_t reserved) {
+static bool has_totals(const Bidder &bidder, int64_t spent, int64_t reserved, int64_t overrun = 0) {
   pacer_Totals totals = bidder.totals();
-  return totals.spent == spent && totals.reserved == reserved;
+  return totals.spent == spent && totals.reserved == reserved && totals.overrun == overrun;
 }
 
 static std::string refusal(const pacer_Campaign &campaign, std::vector<JournalEntry> history = {}) {
@@ -85,8 +86,10 @@ static void test_bids_and_late_notices() {
   EXPECT(bidder.record_loss(2) == pacer_Receipt_accepted);
   EXPECT(bidder.record_win(1, 25) == pacer_Receipt_accepted);
   EXPECT(bidder.record_win(1, 25) == pacer_Receipt_repeated);
-  EXPECT(bidder.record_win(2, 25) == pacer_Receipt_conflicting);
+  EXPECT(bidder.record_loss(1) == pacer_Receipt_conflicting);
   EXPECT(has_totals(bidder, 25, 0));
+  EXPECT(bidder.record_win(2, 25) == pacer_Receipt_accepted);
+  EXPECT(has_totals(bidder, 50, 0));
 }
 
 static void test_wild_numbers_are_answered() {
@@ -150,7 +153,7 @@ static void test_a_restart_survives_one_failed_write() {
   is_full = true;
   EXPECT(throws([&] { bidder.record_loss(0); }));
 
-  // Another thread was waiting for the lock. The journal has no room in the window for its bid.
+  // Another thread was waiting for the lock. Its bid would take money that the journal hasn't freed.
   EXPECT(throws([&] { bidder.offer(4, 50, 5000); }));
   EXPECT(refusal(flat_campaign(), journal) == "");
 
@@ -199,11 +202,19 @@ static void test_the_journal_has_every_answer_whichever_write_fails() {
     EXPECT(writes > failing_write);
     EXPECT(refusal(flat_campaign(), journal) == "");
     Bidder restarted(flat_campaign(), nullptr, journal);
+    auto is_journaled = [&](JournalEntry::Kind kind, uint64_t auction) {
+      return std::ranges::any_of(
+          journal, [&](const JournalEntry &entry) { return entry.kind == kind && entry.auction == auction; });
+    };
     for (const std::vector<JournalEntry> &answers : told) {
       for (const JournalEntry &answer : answers) {
         EXPECT(is_pass(restarted.offer(answer.auction, 50, 6000), pacer_Pass_already_entered));
         if (answer.kind == win) EXPECT(restarted.record_win(answer.auction, 20) == pacer_Receipt_repeated);
-        if (answer.kind == loss) EXPECT(restarted.record_loss(answer.auction) == pacer_Receipt_repeated);
+        if (answer.kind != loss) continue;
+
+        EXPECT(is_journaled(loss, answer.auction));
+        EXPECT(restarted.record_loss(answer.auction) ==
+               (is_journaled(win, answer.auction) ? pacer_Receipt_conflicting : pacer_Receipt_repeated));
       }
     }
   }
@@ -311,9 +322,10 @@ static void test_threads_bid_answer_and_read_at_once() {
   }
   for (std::thread &thread : threads) thread.join();
 
-  EXPECT(bids == 30'000 && wins + losses == 30'000 && wins >= 10'000 && losses >= 10'000);
+  // Where both notices came, the win is charged either way. The loss counts if it came first.
+  EXPECT(bids == 30'000 && wins == 20'000 && losses >= 10'000 && losses <= 20'000);
   EXPECT(has_totals(bidder, 40 * wins, 0) && bidder.threshold() > 1);
-  EXPECT(journal.size() == 60'000);
+  EXPECT(journal.size() == size_t(bids + wins + losses));
   EXPECT(has_totals(Bidder(campaign, nullptr, journal), 40 * wins, 0));
 }
 

@@ -150,7 +150,9 @@ int main(int argc, char **argv) {
               (unsigned long long)exchange.bids, dollars(billed));
   std::printf("The busiest ten minutes cost $%.2f of the $%.2f allowed\n", dollars(busiest),
               dollars(campaign.max_per_window));
-  audit(billed == bidder.totals().spent && bidder.totals().reserved == 0, "the books match the bill");
+  pacer_Totals totals = bidder.totals();
+  if (totals.overrun > 0) std::printf("The bill overran the budget by $%.2f\n", dollars(totals.overrun));
+  audit(billed == totals.spent + totals.overrun && totals.reserved == 0, "the books match the bill");
 
   // A late win's money may have gone to other bids by the time that it's known.
   if (has_late_wins) return 0;
