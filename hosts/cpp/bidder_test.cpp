@@ -258,6 +258,27 @@ static void test_a_restart_under_a_lower_cap_and_rate() {
   EXPECT(has_totals(second, 450, 100) && second.totals().available == 450);
 }
 
+static void test_a_restart_keeps_late_wins_and_the_overrun() {
+  for (int64_t price : {300, 600}) {
+    std::vector<JournalEntry> journal;
+    Bidder bidder(roomy_campaign(), [&](const JournalEntry &entry) { journal.push_back(entry); });
+    auto both_have = [&](int64_t spent, int64_t reserved, int64_t available, int64_t overrun) {
+      Bidder restarted(roomy_campaign(), nullptr, journal);
+      return has_totals(bidder, spent, reserved, overrun) && bidder.totals().available == available &&
+             has_totals(restarted, spent, reserved, overrun) && restarted.totals().available == available &&
+             restarted.record_win(1, 500) == pacer_Receipt_repeated;
+    };
+
+    EXPECT(is_bid(bidder.offer(1, 600, 0), 600) && bidder.record_loss(1) == pacer_Receipt_accepted);
+    EXPECT(is_bid(bidder.offer(2, 600, 200), 600) && is_bid(bidder.offer(3, 600, 400), 400));
+    EXPECT(bidder.record_win(1, 500) == pacer_Receipt_accepted && both_have(0, 1000, 0, 500));
+    EXPECT(is_pass(bidder.offer(4, 50, 600), pacer_Pass_out_of_budget) && both_have(0, 1000, 0, 500));
+    EXPECT(bidder.record_loss(3) == pacer_Receipt_accepted && both_have(400, 600, 0, 100));
+    EXPECT(bidder.record_win(2, price) == pacer_Receipt_accepted);
+    EXPECT(price == 300 ? both_have(800, 0, 200, 0) : both_have(1000, 0, 0, 100));
+  }
+}
+
 // Every thread offers every auction and reports every win, as if each message came eight times.
 static void test_threads_share_one_budget() {
   pacer_Campaign campaign = flat_campaign();
@@ -327,6 +348,50 @@ static void test_threads_bid_answer_and_read_at_once() {
   EXPECT(has_totals(bidder, 40 * wins, 0) && bidder.threshold() > 1);
   EXPECT(journal.size() == size_t(bids + wins + losses));
   EXPECT(has_totals(Bidder(campaign, nullptr, journal), 40 * wins, 0));
+}
+
+// Each thread bids in its own auctions and gives up on them at once. Their wins come a hundred
+// auctions later, when other bids have taken the money.
+static void test_threads_overrun_the_budget_with_late_wins() {
+  pacer_Campaign campaign = flat_campaign();
+  campaign.max_per_window = INT64_MAX;
+  std::vector<JournalEntry> journal;
+  Bidder bidder(campaign, [&](const JournalEntry &entry) { journal.push_back(entry); });
+
+  constexpr uint64_t thread_count = 8, lateness = 100;
+  std::atomic<int64_t> bill = 0;
+  std::latch start(thread_count);
+  std::vector<std::thread> threads;
+  for (uint64_t i = 0; i < thread_count; i++) {
+    threads.emplace_back([&, i] {
+      start.arrive_and_wait();
+      for (uint64_t first = i * 1'000'000;; first += lateness) {
+        std::vector<JournalEntry> wins;
+        for (uint64_t auction = first; auction < first + lateness; auction++) {
+          pacer_Decision decision = bidder.offer(auction, 30, 99'999);
+          if (decision.kind != pacer_Decision_bid) continue;
+          EXPECT(bidder.record_loss(auction) == pacer_Receipt_accepted);
+          wins.push_back({JournalEntry::Kind::win, auction, decision.bid.amount});
+        }
+        if (wins.empty()) return;
+
+        for (const JournalEntry &win : wins) {
+          EXPECT(bidder.record_win(win.auction, win.money) == pacer_Receipt_accepted);
+          bill += win.money;
+          pacer_Totals totals = bidder.totals();
+          EXPECT(totals.spent + totals.reserved + totals.available == campaign.budget);
+          EXPECT(totals.overrun == 0 || totals.available == 0);
+        }
+      }
+    });
+  }
+  for (std::thread &thread : threads) thread.join();
+
+  // No more can be overrun than the wins that were still to come when the money ran out.
+  int64_t overrun = bill - campaign.budget;
+  EXPECT(overrun >= 0 && overrun <= int64_t(thread_count * lateness * 30));
+  EXPECT(has_totals(bidder, campaign.budget, 0, overrun));
+  EXPECT(has_totals(Bidder(campaign, nullptr, journal), campaign.budget, 0, overrun));
 }
 
 // Whether threads collide is luck, and a read that skips the lock seldom shows. So this stops each
@@ -454,8 +519,10 @@ int main() {
   test_a_restart_survives_one_failed_write();
   test_a_restart_keeps_the_books_and_the_rate();
   test_a_restart_under_a_lower_cap_and_rate();
+  test_a_restart_keeps_late_wins_and_the_overrun();
   test_threads_share_one_budget();
   test_threads_bid_answer_and_read_at_once();
+  test_threads_overrun_the_budget_with_late_wins();
   test_every_call_waits_for_a_change_to_be_journaled();
   test_a_win_is_remembered_after_five_million_more();
   test_the_expected_bids_allocate_nothing();
