@@ -44,9 +44,18 @@ int main() {
 
 - **Use one pacer for each campaign and day,** and keep yesterday's until its last notices are in.
 - **Make `window_ms` and `lead_ms` several times the usual delay of a notice,** and the window's money many times `max_bid`. Unanswered bids count in full against both, so tight settings leave money unspent.
-- **Report a loss early only if you can bear an overrun.** A *late win*, which follows a reported loss, is charged, but its money may have gone to other bids. What the budget can't cover is the totals' `overrun`, so the bill is `spent` plus `overrun`. Bidding stops until freed money has paid it off. The bill, or a window, can end up over its limit by as much as the late wins that were still to come.
 - **Keep a journal if the server can restart,** since a new pacer starts with the whole budget. Bidder hands each change to a function of yours, which should save it before returning, and takes those entries back in its constructor. If your function throws, so does every later offer and notice, until you make a new Bidder from what was saved.
 - **Each bid takes about 50 bytes** until the pacer is freed, and a pass takes none. A bid and its notice together took under 0.5 µs in a run of 50 million. Set `expected_bids`, or an offer will pause whenever the table grows (270 ms at ten million bids). Running out of memory aborts the process.
+
+## Limits to plan for
+- **Report a result for every bid.** An unanswered one stays reserved all day. If the exchange sends no loss notices, report the losses yourself.
+- **Report a loss early only if you can bear an overrun.** A *late win*, which follows a reported loss, is charged, but its money may have gone to other bids. What the budget can't cover is the totals' `overrun`, so the bill is `spent` plus `overrun`. Bidding stops until freed money has paid it off. The bill, or a window, can end up over its limit by as much as the late wins that were still to come.
+- **A win above its bid is refused** as a `bad_price`. If the exchange bills it anyway, the totals don't show it.
+- **Money counts toward the rate at the time of its bid.** So a backlog of notices can raise `spent` faster than the rate.
+- **The rate doesn't span two days.** A window across midnight can take twice `max_per_window`.
+- **Use the server's own steady clock, and never a time from a request.** The pacer believes a jump ahead, and stays there with one window's money until the clock catches up. That can stop a campaign for the day, even across a restart if that offer got a bid.
+- **A restart may change the cap, the rate, the traffic or `lead_ms`, but only new bids are held to them.** Restored bids count in full, so offers are passed until the window has room and the curve has caught up. A lower budget is refused if any bid in the journal, even a lost one, wouldn't have fitted it.
+- **The best opportunities come first, even if their open bids fill the window.** If they're won for far less than their bids, much of the budget stays unspent. A lower `max_bid` avoids that.
 
 ## What's proved
 For any calls, with any numbers:
