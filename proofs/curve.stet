@@ -22,9 +22,13 @@ proof fn rounds_down_twice(
   claim due * (total * day) <= exact < (due + 2) * (total * day)
 
   line = low * (day - part) + high * part
+
+  // The point on the line and both marks were rounded down, each by less than a unit.
   prove due * day <= line < (due + 1) * day
   prove low * total <= budget * before < (low + 1) * total
   prove high * total <= budget * (before + weight) < (high + 1) * total
+
+  // The later mark's bound still holds when it's weighted by how far into the slot the time is.
   prove high * total * part <= budget * (before + weight) * part <= (high + 1) * total * part
 
   // Rounding the marks loses less than a unit, as rounding the point on the line did above.
