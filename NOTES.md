@@ -7,9 +7,11 @@ None.
 1. Money spent plus money reserved for unanswered bids never exceeds the budget, to the unit. Only a late win, which is one after a reported loss, can cause an overrun, and no bid is placed while there is one.
 2. Every accepted win is charged exactly once, however often its notice arrives. So spent plus overrun is the bill, also after a restart.
 3. No new bid takes a window past the maximum spending rate, even while catching up after an outage. Late wins and restored bids count in full, and nothing but those two can overfill a window.
-4. No new bid exceeds the opportunity's value or the campaign's cap.
+4. The share stays between `least_share` and 10,000. No new bid exceeds that share of its opportunity's value or the campaign's cap, or is below its floor.
 5. The budget lasts the day: no new bid commits money further ahead of the traffic curve than the campaign allows, counting late wins and restored bids.
-6. The budget gets used: a worthwhile opportunity that fits every limit gets a bid, and a lost bid's money comes back, once any overrun is paid off.
+6. The budget gets used: a worthwhile opportunity whose bid meets its floor and fits every limit gets that bid, and a lost bid's money comes back, once any overrun is paid off.
+7. These rules hold at any share, and a journal restores to the same totals under any shares.
+8. A campaign without shares, whose offers have no floors, gets exactly the answers that it did before there were either.
 
 ## Other rules
 - An unanswered bid stays reserved until the server reports its result.
@@ -17,7 +19,10 @@ None.
 - Money counts toward the rate at the time of its bid, and not of its notice.
 - The rate doesn't span two days.
 - The best opportunities come first, even if their open bids fill the window and budget stays unspent.
-- A bid is the least of the value, `max_bid`, `max_per_window` and the budget that's left. If that doesn't fit the curve or the current window, it's a pass and not a smaller bid.
+- Shares are in ten-thousandths. If `least_share` and `starting_share` are both 0, the share is always 10,000. Otherwise they need 1 ≤ `least_share` ≤ `starting_share` ≤ 10,000, or the campaign is refused as `share`, after every other reason.
+- The value's share is the value times the share over 10,000, rounded down. The threshold is compared with the full value.
+- A bid is the least of the value's share, `max_bid`, `max_per_window` and the budget that's left. If that doesn't fit the curve or the current window, it's a pass and not a smaller bid.
+- A bid that would be 0 or under its floor is passed as `below_floor`, and is never raised to meet it. That reason comes after `out_of_budget` and before `ahead_of_curve`. The pass takes in the offer's time, and the auction may be offered again. A floor of 0 or less is no floor.
 - The server gives each auction a 64-bit id that's unique within the day. An auction gets at most one bid.
 - An accepted win is final, late or not. The same notice is then `repeated`, and another price or a loss is `conflicting`.
 - A late win's price must be from 0 to its bid, and mustn't take spent, reserved and overrun together past the largest 64-bit total. Any other is a `bad_price`, and the bid stays lost.
@@ -27,9 +32,11 @@ None.
 - An offer outside the day, or for an auction that has had a bid, is passed, and its time is ignored. Notices are accepted at any time.
 - A slot with a weight of 0 adds no money, but doesn't forbid bids.
 - Money that an outage left unspent is made up at somewhat under the maximum rate, since open bids hold part of each window and the threshold rises whenever one fills. What isn't made up before the day ends stays unspent.
-- The threshold moves by about a sixteenth, at most 180 times in each `lead_ms`, and only on an offer. It rises if bids outran the pace or a limit turned one away. Otherwise it falls if spending is behind and an opportunity was below it. For this, an unanswered bid counts for what recent bids have cost on average, late wins included, and never for more than its amount.
+- The threshold moves by about a sixteenth, at most 180 times in each `lead_ms`, and only on an offer. It rises if a limit turned a bid away, or if bids outran the pace while the share was at its least. Otherwise it falls if spending is behind and an opportunity was below it. For this, an unanswered bid counts for what recent bids have cost on average, late wins included, and never for more than its amount.
+- The share moves only at the threshold's reviews, after the offer's own decision, and by at most a sixteenth and a unit. It falls if bids outran the pace, and a limit alone never lowers it. Otherwise it rises if spending is behind and the threshold isn't falling.
+- A `below_floor` pass is never a reason for the threshold to rise. Time without offers is no reason for the threshold or the share to move.
 - A burst that fills some of a review's windows isn't a reason for the threshold to rise, if half as much money was passed as too low in the other windows. Nor is a bid that the rate turns away for being more than all of its window's bids together.
 - A restored bid isn't held to the curve. If it's ahead, offers are passed until the curve catches up.
 - A restored bid is taken back whatever the cap and the rate now are, and can be won at any price up to its own amount. It's refused if it's out of order, is there already, is outside the day, or doesn't fit the budget that was left at its turn, even if it was lost later.
 - A bid that `restore_bid` refuses changes nothing, not even the clock.
-- A restart restores the bids, but the threshold begins again from `starting_threshold`.
+- A restart restores the bids at their own amounts, but the threshold and the share begin again from `starting_threshold` and `starting_share`.
