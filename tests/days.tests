@@ -38,7 +38,13 @@ data Market {
 data Notice { auction: u64, price: Int? }
 
 // Spending is counted as the exchange bills it, and not from the pacer's books.
-data Report { spent_by_second: List<Int>, bids: Int = 0, top_quarter_bids: Int = 0 }
+data Report {
+  spent_by_second: List<Int>,
+  bids: Int = 0,
+  top_quarter_bids: Int = 0,
+  // A hash of every decision, and of the threshold after it.
+  answers: u64 = 0,
+}
 
 fn run_day(market: Market) -> Report {
   var pacer = Pacer.new(campaign), rng = random.new(7), auction: u64 = 0
@@ -61,7 +67,12 @@ fn run_day(market: Market) -> Report {
       auction += 1
       quality = rng.normal()
       value = price_of(market, quality)
-      :bid(bid) = pacer.offer(auction, value, second * 1000) else continue
+      decision = pacer.offer(auction, value, second * 1000)
+      for byte in "{decision} {pacer.current_threshold()}".bytes {
+        report.answers = report.answers *% 31 +% u64(byte)
+      }
+
+      :bid(bid) = decision else continue
       report.bids += 1
       if quality > 0.674 { report.top_quarter_bids += 1 }
 
@@ -161,4 +172,15 @@ test "an outage that ends too late to be made up leaves money unspent" {
   report = run_day(Market { outage: (12 * hour, 23 * hour) })
   expect report.lead_at(24) < -300
   expect report.busiest_window() <= campaign.max_per_window
+}
+
+// These hashes were recorded before there were shares or floors.
+test "a campaign without shares or floors gets exactly the answers that it always did" {
+  (market, answers) = each(
+    (Market {}, u64(15522860396218365795)),
+    (Market { outage: (9 * hour, 12 * hour) }, u64(7218611713218229642)),
+    (Market { max_notice_delay: 600, late_wins: (0.5, 300) }, u64(11420369057573558548)),
+  )
+
+  expect run_day(market).answers == answers
 }
