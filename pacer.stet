@@ -52,6 +52,9 @@ pub type Pass =
   | out_of_budget    // All of it is spent or reserved, as it is whenever there's an overrun.
   | ahead_of_curve
   | at_max_rate
+  // The bid would be 0 or under the floor. This is tested right after `out_of_budget`, and is only
+  // listed last so that the others keep their numbers in C.
+  | below_floor
 
 pub type Decision = bid(Bid) | pass(Pass)
 
@@ -86,13 +89,15 @@ pub type Pacer {
   }
 
   // Time only comes from the server's offers and bids, and no bid moves to another window.
-  claim every method except [offer, restore_bid] { @ledger.clock == old @ledger.clock }
+  claim every method except [offer, offer_with_floor, restore_bid] {
+    @ledger.clock == old @ledger.clock
+  }
   claim every method {
     every auction, bid in old @ledger.bids { @ledger.bids.get(auction)?.placed_at == bid.placed_at }
   }
 
   // Only an offer moves the threshold.
-  claim every method except [offer] { @threshold.value == old @threshold.value }
+  claim every method except [offer, offer_with_floor] { @threshold.value == old @threshold.value }
 
   // It moves a step at a time, and at most 180 times in the campaign's lead.
   claim every method {
@@ -195,14 +200,25 @@ export fn Pacer.new(campaign: Campaign) -> Pacer fails BadCampaign {
 // Decides on an auction that's worth `value` to the campaign. A bid's amount stays reserved until
 // its win or loss is recorded, so record a loss for a bid that couldn't be sent.
 export fn Pacer.offer(edit self, auction: AuctionId, value: Int, now_ms: Int) -> Decision {
+  @offer_with_floor(auction, value, now_ms, 0)
+}
+
+// Is like `offer`, but passes if the bid would be under `floor`. One of 0 or less is no floor.
+export fn Pacer.offer_with_floor(
+  edit self,
+  auction: AuctionId,
+  value: Int,
+  now_ms: Int,
+  floor: Int,
+) -> Decision {
   spec before = old @ledger
   spec time = max(now_ms, before.clock)
   spec capped = min(min(value, old @max_bid), min(before.max_per_window, before.available()))
 
-  // **Value.** A bid is within the value and the cap, and is reserved in full.
+  // **Value.** A bid is within the value and the cap, meets the floor, and is reserved in full.
   claim if result is :bid(bid) {
     0 < bid.amount <= value
-      and bid.amount <= @max_bid
+      and floor <= bid.amount <= @max_bid
       and bid.amount == capped
       and @ledger.reserved == before.reserved + bid.amount
       and @ledger.bids.get(auction) is some(entry)
@@ -223,10 +239,19 @@ export fn Pacer.offer(edit self, auction: AuctionId, value: Int, now_ms: Int) ->
       and not before.bids.has(auction)
       and value >= (old self).current_threshold()
       and capped > 0
+      and capped >= floor
       and before.billed + before.reserved + capped
         <= @curve.due_by(min(time + @lead, @curve.ends_at))
       and committed_between(before.bids.values(), time - before.window + 1, time) + capped
         <= before.max_per_window)
+
+  // **Floor.** Only the reasons before it keep a bid that's too small from being called that.
+  claim (result is :pass(:below_floor))
+    == (@curve.starts_at <= now_ms < @curve.ends_at
+      and not before.bids.has(auction)
+      and value >= (old self).current_threshold()
+      and before.billed + before.reserved < before.budget
+      and (capped == 0 or capped < floor))
 
   // An overrun is the reason given to any opportunity that would otherwise be considered.
   claim if before.billed + before.reserved > before.budget {
@@ -253,10 +278,11 @@ export fn Pacer.offer(edit self, auction: AuctionId, value: Int, now_ms: Int) ->
   @ledger.advance(now_ms)
   if value <= 0 { return :pass(:low_value) }
 
-  decision = @decide(auction, value)
+  decision = @decide(auction, value, floor)
   outcome: Outcome = match decision {
     :bid(bid) => :placed(bid.amount)
     :pass(:low_value) => :too_low(@amount_for(value))
+    :pass(:below_floor) => :below_floor
     :pass(:at_max_rate) => :at_max_rate(@amount_for(value))
     :pass(_) => :limited
   }
@@ -266,13 +292,13 @@ export fn Pacer.offer(edit self, auction: AuctionId, value: Int, now_ms: Int) ->
   decision
 }
 
-fn Pacer.decide(edit self, auction: AuctionId, value: Money) -> Decision {
+fn Pacer.decide(edit self, auction: AuctionId, value: Money, floor: Int) -> Decision {
   proved require not @ledger.bids.has(auction)
 
   if value < @threshold.value { return :pass(:low_value) }
 
   amount = @amount_for(value)
-  if @limit_on(amount) is some(limit) { return :pass(limit) }
+  if @limit_on(amount, floor) is some(limit) { return :pass(limit) }
 
   @ledger.reserve(auction, amount)
   :bid(Bid { amount, placed_at_ms: @ledger.clock })
@@ -283,8 +309,9 @@ fn Pacer.amount_for(self, value: Money) -> Money {
 }
 
 // A bid isn't cut to fit the curve or the window, since scraps of room would only buy losing bids.
-fn Pacer.limit_on(self, amount: Money) -> Pass? {
+fn Pacer.limit_on(self, amount: Money, floor: Int) -> Pass? {
   if @ledger.available() == 0 { return :out_of_budget }
+  if amount == 0 or amount < floor { return :below_floor }
 
   allowed = @curve.due_by(@ledger.clock + min(@lead, @curve.ends_at - @ledger.clock))
   if amount > allowed - @ledger.billed - @ledger.reserved { return :ahead_of_curve }

@@ -336,3 +336,19 @@ test "a loss and then a late win leave the pacer as a prompt win would, cost est
   expect late.record_loss(2) == :accepted and late.record_win(2, price) == :accepted
   expect late == prompt
 }
+
+test "a bid has to meet its floor, and is never raised to it" {
+  var pacer = Pacer.new(Campaign { ..roomy, starting_threshold: 500 })
+  expect pacer.offer_with_floor(2, 500, 0, each(501, Int.max_value())) == :pass(:below_floor)
+  expect pacer.offer_with_floor(2, 500, 0, each(500, 0, Int.min_value())) == bid(500, 0)
+}
+
+test "passes for a floor don't raise the threshold, whether spending is ahead or behind" {
+  var pacer = Pacer.new(choosy)
+  if each(false, true) { expect pacer.restore_bid(1, 900, 1000) }
+  for now in 1000..2000 {
+    expect pacer.offer_with_floor(2, 40, now, 41) == :pass(:below_floor)
+  }
+
+  expect pacer.current_threshold() == 32
+}

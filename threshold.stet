@@ -18,6 +18,7 @@ const answer_decay = 0.999
 // What became of an opportunity that had some value. The money is its bid, placed or not.
 pub type Outcome =
   | too_low(Money)
+  | below_floor
   | limited  // The budget or the curve turned it away.
   | at_max_rate(Money)
   | placed(Money)
@@ -74,6 +75,7 @@ pub fn Threshold.note_opportunity(edit self, outcome: Outcome, ledger: Ledger) {
       @period.had_too_low = true
       @period.stretch.too_low += F64(amount)
     }
+    :below_floor => {}
     :limited => @period.had_limited = true
     // A bid that's more than all of the window's bids together wasn't crowded out by them.
     :at_max_rate(amount) if amount > ledger.max_per_window - ledger.rate_room() => {}

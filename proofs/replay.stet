@@ -38,12 +38,13 @@ pub fn replay_offer(
   auction: AuctionId,
   value: Int,
   now_ms: Int,
+  floor: Int,
 ) -> Bool {
   proved require mirrors(restored, live)
 
   claim result and mirrors(restored, live)
 
-  :bid(bid) = live.offer(auction, value, now_ms) else return true
+  :bid(bid) = live.offer_with_floor(auction, value, now_ms, floor) else return true
   restored.restore_bid(auction, bid.amount, bid.placed_at_ms)
 }
 

@@ -24,7 +24,12 @@ type Window = Int where 1 <= it <= 8
 
 data Limits { max_bid: Limit = 12, max_per_window: Limit = 20, window_ms: Window = 4 }
 
-type Step = offer(Auction, Amount, Wait) | win(Auction, Amount) | lose(Auction) | restart(Limits)
+// An offer may have a floor.
+type Step =
+  | offer(Auction, Amount, Wait, Amount?)
+  | win(Auction, Amount)
+  | lose(Auction)
+  | restart(Limits)
 
 // A loss has no price.
 type Journaled = bid(Auction, Int, Int) | notice(Auction, Int?)
@@ -45,6 +50,7 @@ fn reason_to_pass(
   records: [Record],
   limits: Limits,
   value: Int,
+  floor: Int?,
   threshold: Int,
   latest: Int,
 ) -> Pass? {
@@ -54,6 +60,7 @@ fn reason_to_pass(
   amount = capped(records, limits, value)
   if value < threshold { return :low_value }
   if held >= 60 { return :out_of_budget }
+  if amount == 0 or (floor is some(least) and amount < least) { return :below_floor }
   if held + amount > 2 * (latest + 8) { return :ahead_of_curve }
   if recent + amount > limits.max_per_window { :at_max_rate } else { none }
 }
@@ -112,17 +119,22 @@ test "the pacer agrees with a plain list of bids, across restarts with any cap a
 
   for step in steps {
     match step {
-      :offer(auction, value, wait) => {
+      :offer(auction, value, wait, floor) => {
         now += wait
         threshold = pacer.current_threshold()
-        decision = pacer.offer(auction, value, now)
+        decision = if floor is some(least) {
+          pacer.offer_with_floor(auction, value, now, least)
+        } else {
+          pacer.offer(auction, value, now)
+        }
+
         if not 0 <= now < 30 {
           expect decision == :pass(:outside_day)
         } else if records.any(record => record.auction == auction) {
           expect decision == :pass(:already_entered)
         } else {
           latest = max(latest, now)
-          if reason_to_pass(records, limits, value, threshold, latest) is some(reason) {
+          if reason_to_pass(records, limits, value, floor, threshold, latest) is some(reason) {
             expect decision == :pass(reason)
           } else {
             amount = capped(records, limits, value)

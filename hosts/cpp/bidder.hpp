@@ -42,9 +42,10 @@ class Bidder {
     }
   }
 
-  pacer_Decision offer(uint64_t auction, int64_t value, int64_t now_ms) {
+  // A floor of 0 or less is no floor.
+  pacer_Decision offer(uint64_t auction, int64_t value, int64_t now_ms, int64_t floor = 0) {
     std::unique_lock lock = lock_for_change();
-    pacer_Decision decision = pacer_Pacer_offer(&pacer_.handle, auction, value, now_ms);
+    pacer_Decision decision = pacer_Pacer_offer_with_floor(&pacer_.handle, auction, value, now_ms, floor);
     if (decision.kind == pacer_Decision_bid) {
       write({JournalEntry::Kind::bid, auction, decision.bid.amount, decision.bid.placed_at_ms});
     }

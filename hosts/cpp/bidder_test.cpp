@@ -92,6 +92,16 @@ static void test_bids_and_late_notices() {
   EXPECT(has_totals(bidder, 50, 0));
 }
 
+static void test_a_bid_under_its_floor_isnt_placed_or_journaled() {
+  std::vector<JournalEntry> journal;
+  Bidder bidder(flat_campaign(), [&](const JournalEntry &entry) { journal.push_back(entry); });
+  EXPECT(is_pass(bidder.offer(1, 30, 0, 31), pacer_Pass_below_floor) && journal.empty());
+  EXPECT(is_bid(bidder.offer(1, 30, 0, 30), 30) && journal.size() == 1);
+}
+
+// A server may have logged these.
+static_assert(pacer_Pass_ahead_of_curve == 4 && pacer_Pass_at_max_rate == 5);
+
 static void test_wild_numbers_are_answered() {
   Bidder bidder(flat_campaign());
   EXPECT(is_pass(bidder.offer(1, 30, INT64_MAX), pacer_Pass_outside_day));
@@ -510,6 +520,7 @@ int main() {
   pacer_use_allocator(&counting_allocator);
 
   test_bids_and_late_notices();
+  test_a_bid_under_its_floor_isnt_placed_or_journaled();
   test_wild_numbers_are_answered();
   test_bad_setups_are_refused();
   test_a_history_that_doesnt_fit_is_refused();
