@@ -101,11 +101,11 @@ pub type Pacer {
 
   // It moves a step at a time, and at most 180 times in the campaign's lead.
   claim every method {
-    if @threshold.reviewed_at() == (old @threshold).reviewed_at() {
+    if @threshold.reviewed_at == old @threshold.reviewed_at {
       @threshold.value == old @threshold.value
     } else {
-      @threshold.reviewed_at() == @ledger.clock
-        and (@ledger.clock - (old @threshold).reviewed_at()) * 180 > @lead
+      @threshold.reviewed_at == @ledger.clock
+        and (@ledger.clock - old @threshold.reviewed_at) * 180 > @lead
         and ((@threshold.value - old @threshold.value).abs() - 1) * 16 <= old @threshold.value
     }
   }

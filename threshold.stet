@@ -28,9 +28,10 @@ type Move = raise | hold | lower
 // A part of a period that's one window long, or shorter if the review comes first.
 data Stretch { started_at: Milliseconds, too_low: F64 = 0.0, was_full: Bool = false }
 
-// What has happened since the last review.
+// What has happened since the last review that had more to go on than passes for a floor.
 data Period {
   started_at: Milliseconds,
+  had_only_below_floor: Bool = true,
   placed: F64 = 0.0,
   had_too_low: Bool = false,
   had_limited: Bool = false,
@@ -50,6 +51,7 @@ fn Period.was_held_back(self) -> Bool { @had_limited or @crowded / 2.0 > @spare 
 
 pub type Threshold {
   pub readonly value: Money,
+  pub readonly reviewed_at: Milliseconds,
   period: Period,
   // Decaying totals of what answered bids offered, and what they cost.
   offered: F64 = 0.0,
@@ -59,10 +61,8 @@ pub type Threshold {
 pub fn Threshold.new(value: Money, now: Milliseconds) -> Threshold {
   require value > 0
 
-  Threshold { value, period: Period(now) }
+  Threshold { value, reviewed_at: now, period: Period(now) }
 }
-
-pub spec fn Threshold.reviewed_at(self) -> Int { @period.started_at }
 
 pub fn Threshold.note_opportunity(edit self, outcome: Outcome, ledger: Ledger) {
   if ledger.clock - @period.stretch.started_at >= ledger.window {
@@ -70,6 +70,7 @@ pub fn Threshold.note_opportunity(edit self, outcome: Outcome, ledger: Ledger) {
     @period.stretch = Stretch { started_at: ledger.clock }
   }
 
+  if outcome is not :below_floor { @period.had_only_below_floor = false }
   match outcome {
     :too_low(amount) => {
       @period.had_too_low = true
@@ -102,10 +103,10 @@ pub fn Threshold.note_late_win(edit self, price: Money) {
 // Compares spending with the curve and moves the threshold a step, if a review is due.
 pub fn Threshold.review(edit self, ledger: Ledger, curve: Curve, lead: Milliseconds) {
   spec before = old self
-  spec is_due = (ledger.clock - before.period.started_at) * 180 > lead
+  spec is_due = (ledger.clock - before.reviewed_at) * 180 > lead
 
   // It moves at most 180 times in a lead, and each time by at most a sixteenth and a unit.
-  claim if is_due { @period.started_at == ledger.clock } else { identical(self, before) }
+  claim if is_due { @reviewed_at == ledger.clock } else { identical(self, before) }
   claim ((@value - before.value).abs() - 1) * 16 <= before.value
 
   // It only moves for an opportunity that the move would have changed.
@@ -118,7 +119,7 @@ pub fn Threshold.review(edit self, ledger: Ledger, curve: Curve, lead: Milliseco
     @value > before.value or @value == Int.max_value()
   }
 
-  if ledger.clock - @period.started_at <= lead / reviews_per_lead { return }
+  if ledger.clock - @reviewed_at <= lead / reviews_per_lead { return }
 
   step = @value / step_divisor + 1
   @value = match @next_move(ledger, curve, lead) {
@@ -127,7 +128,10 @@ pub fn Threshold.review(edit self, ledger: Ledger, curve: Curve, lead: Milliseco
     :lower => max(@value - step, 1)
   }
 
-  @period = Period(ledger.clock)
+  // If passes for a floor began a new period, the next bid would be measured against the pace of
+  // less time, and could raise the threshold where it otherwise wouldn't.
+  if not @period.had_only_below_floor { @period = Period(ledger.clock) }
+  @reviewed_at = ledger.clock
 }
 
 // A move needs an opportunity that it would have changed, so a quiet spell leaves the threshold

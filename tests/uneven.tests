@@ -79,3 +79,23 @@ test "the budget gets used, however much of a window the best opportunities woul
   value = uncapped.max_per_window * share / 100
   expect percent_spent(uncapped, Extra { gap: gap / 5, count: 1, value }, seed) >= 99
 }
+
+// An opportunity comes every ten reviews, and the budget can buy four fifths of them. In between,
+// there may be others whose floors no bid could meet.
+fn sparse_day(has_floors: Bool) -> Pacer {
+  var pacer = Pacer.new(Campaign { ..uncapped, budget: 110_000 }), rng = random.new(7)
+  for now in 0..uncapped.ends_at_ms {
+    if now % 210 == 0 {
+      :bid(bid) = pacer.offer(u64(now), 50 + rng.below(60), now) else continue
+      expect pacer.record_win(u64(now), bid.amount) == :accepted
+    } else if has_floors {
+      expect pacer.offer_with_floor(u64(now), 1000, now, 1001) is :pass(_)
+    }
+  }
+
+  pacer
+}
+
+test "passes for a floor don't make the bids between them look too fast" {
+  expect sparse_day(has_floors: each(false, true)).totals().spent >= 108_900
+}
