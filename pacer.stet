@@ -8,6 +8,7 @@ part proofs/replay
 
 import ./curve { Curve }
 import ./ledger { AuctionId, Ledger, Milliseconds, Money, Receipt, committed_between }
+import ./share { Share }
 import ./threshold { Outcome, Threshold }
 
 // One campaign's settings for one day. Money is in whole units of the server's choosing.
@@ -31,6 +32,10 @@ pub data Campaign {
   // Memory for this many bids is allocated at once. More are allowed, but an offer then pauses
   // whenever the table of bids has to grow.
   expected_bids: u32 = 0,
+  // The least share of an opportunity's value that's bid, and the share at first, in
+  // ten-thousandths. If both are 0, the share is always 10,000.
+  least_share: Int = 0,
+  starting_share: Int = 0,
 }
 
 pub type BadCampaign =
@@ -41,6 +46,7 @@ pub type BadCampaign =
   | traffic    // A weight is negative, or their total is zero or overflows.
   | lead       // It isn't positive.
   | threshold  // It isn't positive.
+  | share      // They aren't both 0, and 1 <= `least_share` <= `starting_share` <= 10,000 is false.
 
 pub data Bid { amount: Money, placed_at_ms: Milliseconds }
 
@@ -73,17 +79,21 @@ pub type Pacer {
   ledger: Ledger,
   curve: Curve,
   threshold: Threshold,
+  share: Share,
   max_bid: Money,
   lead: Milliseconds,
 }
   claim @curve.budget() == @ledger.budget, @max_bid > 0, @ledger.max_per_window > 0
   // No bid is dated after the day, where a restart would refuse it.
   claim @ledger.clock < @curve.ends_at
+  // **Share.** It stays within its bounds.
+  claim 1 <= @share.least <= @share.value <= 10_000
   // The settings never change.
   claim every method {
     identical(@curve, old @curve)
       and @max_bid == old @max_bid
       and @lead == old @lead
+      and @share.least == old @share.least
       and @ledger.max_per_window == old @ledger.max_per_window
       and @ledger.window == old @ledger.window
   }
@@ -158,6 +168,8 @@ spec fn keeps_rate(before: Ledger, after: Ledger) -> Bool {
 }
 
 export fn Pacer.new(campaign: Campaign) -> Pacer fails BadCampaign {
+  spec has_shares = campaign.least_share != 0 or campaign.starting_share != 0
+
   claim succeeds
     == (campaign.budget >= 0
       and campaign.max_bid > 0
@@ -167,7 +179,8 @@ export fn Pacer.new(campaign: Campaign) -> Pacer fails BadCampaign {
       and campaign.lead_ms > 0
       and campaign.starting_threshold > 0
       and campaign.traffic.all(weight => weight >= 0)
-      and 0 < campaign.traffic.sum() <= Int.max_value())
+      and 0 < campaign.traffic.sum() <= Int.max_value()
+      and (not has_shares or 1 <= campaign.least_share <= campaign.starting_share <= 10_000))
 
   claim if succeeds {
     result.ledger.budget == campaign.budget
@@ -178,6 +191,8 @@ export fn Pacer.new(campaign: Campaign) -> Pacer fails BadCampaign {
       and result.max_bid == campaign.max_bid
       and result.lead == campaign.lead_ms
       and result.current_threshold() == campaign.starting_threshold
+      and result.share.least == (if has_shares { campaign.least_share } else { 10_000 })
+      and result.current_share() == (if has_shares { campaign.starting_share } else { 10_000 })
       and Curve.new(campaign.budget, campaign.traffic, campaign.starts_at_ms, campaign.ends_at_ms)
         == result.curve
   }
@@ -191,10 +206,11 @@ export fn Pacer.new(campaign: Campaign) -> Pacer fails BadCampaign {
 
   curve = Curve.new(campaign.budget, campaign.traffic, campaign.starts_at_ms, campaign.ends_at_ms)
     else fail :traffic
+  share = Share.new(campaign.least_share, campaign.starting_share) else fail :share
   ledger =
     Ledger.new(campaign.budget, campaign.max_per_window, campaign.window_ms, campaign.expected_bids)
   threshold = Threshold.new(campaign.starting_threshold, campaign.starts_at_ms)
-  Pacer { ledger, curve, threshold, max_bid: campaign.max_bid, lead: campaign.lead_ms }
+  Pacer { ledger, curve, threshold, share, max_bid: campaign.max_bid, lead: campaign.lead_ms }
 }
 
 // Decides on an auction that's worth `value` to the campaign. A bid's amount stays reserved until
@@ -213,11 +229,13 @@ export fn Pacer.offer_with_floor(
 ) -> Decision {
   spec before = old @ledger
   spec time = max(now_ms, before.clock)
-  spec capped = min(min(value, old @max_bid), min(before.max_per_window, before.available()))
+  spec portion = value * (old self).current_share() / 10_000
+  spec capped = min(min(portion, old @max_bid), min(before.max_per_window, before.available()))
 
-  // **Value.** A bid is within the value and the cap, meets the floor, and is reserved in full.
+  // **Value.** A bid is within the value's share and the cap, meets the floor, and is reserved in
+  // full.
   claim if result is :bid(bid) {
-    0 < bid.amount <= value
+    0 < bid.amount <= portion <= value
       and floor <= bid.amount <= @max_bid
       and bid.amount == capped
       and @ledger.reserved == before.reserved + bid.amount
@@ -305,7 +323,7 @@ fn Pacer.decide(edit self, auction: AuctionId, value: Money, floor: Int) -> Deci
 }
 
 fn Pacer.amount_for(self, value: Money) -> Money {
-  min(min(value, @max_bid), min(@ledger.max_per_window, @ledger.available()))
+  min(min(@share.part_of(value), @max_bid), min(@ledger.max_per_window, @ledger.available()))
 }
 
 // A bid isn't cut to fit the curve or the window, since scraps of room would only buy losing bids.
@@ -440,3 +458,6 @@ export fn Pacer.totals(self) -> Totals {
 
 // Returns the least value that the next opportunity needs in order to get a bid.
 export fn Pacer.current_threshold(self) -> Money { @threshold.value }
+
+// Returns the share of its value that the next bid may be, in ten-thousandths.
+export fn Pacer.current_share(self) -> Int { @share.value }

@@ -352,3 +352,82 @@ test "passes for a floor don't raise the threshold, whether spending is ahead or
 
   expect pacer.current_threshold() == 32
 }
+
+fn with_shares(least_share: Int, starting_share: Int) -> Campaign {
+  Campaign { ..roomy, least_share, starting_share }
+}
+
+const halved = with_shares(5000, 5000)
+
+test "the share begins where the campaign says, and is the whole if it doesn't" {
+  (least, starting, share) = each((0, 0, 10_000), (1, 1, 1), (2500, 7000, 7000))
+  expect Pacer.new(with_shares(least, starting)).current_share() == share
+  expect Pacer.new(roomy).current_share() == 10_000
+}
+
+test "bad shares are refused, after every other reason" {
+  (least, starting) = each((0, 5000), (5000, 0), (6000, 5000), (-1, 5000), (5000, 10_001))
+  bad = with_shares(least, starting)
+  expect Pacer.new(bad) fails :share
+  expect Pacer.new(Campaign { ..bad, max_bid: 0 }) fails :max_bid
+  expect Pacer.new(Campaign { ..bad, traffic: [0] }) fails :traffic
+}
+
+test "the value's share is what's bid and reserved, and the most that a win may cost" {
+  var pacer = Pacer.new(halved)
+  expect pacer.offer(1, 1, 0) == :pass(:below_floor)
+  expect pacer.offer(2, 801, 0) == bid(400, 0) and pacer.money() == (0, 400, 600, 0)
+  expect pacer.record_win(2, 401) == :bad_price and pacer.record_loss(2) == :accepted
+  expect pacer.record_win(2, 401) == :bad_price and pacer.record_win(2, 400) == :accepted
+  expect pacer.offer(3, 5000, 0) == bid(600, 0) and pacer.money() == (400, 600, 0, 0)
+  expect pacer.offer(1, 1, 0) == :pass(:out_of_budget)
+}
+
+test "the threshold is compared with the full value, and the floor with the capped bid" {
+  var pacer = Pacer.new(Campaign { ..halved, starting_threshold: 500 })
+  expect pacer.offer_with_floor(1, 499, 0, 300) == :pass(:low_value)
+  expect pacer.offer_with_floor(2, 500, 0, 251) == :pass(:below_floor)
+  expect pacer.offer_with_floor(2, 500, 0, 250) == bid(250, 0)
+  expect pacer.offer_with_floor(3, 2000, 0, 601) == :pass(:below_floor)
+  expect pacer.offer_with_floor(3, 2000, 0, -5) == bid(600, 0)
+  expect pacer.offer_with_floor(4, 1000, 0, 151) == :pass(:below_floor)
+  expect pacer.offer_with_floor(4, 1000, 0, 150) == bid(150, 0)
+}
+
+test "the value's share is held to the curve, after the floor" {
+  var pacer = Pacer.new(Campaign { ..halved, lead_ms: 300_000 })
+  expect pacer.offer_with_floor(1, 602, 0, 302) == :pass(:below_floor)
+  expect pacer.offer(1, 602, 0) == :pass(:ahead_of_curve)
+  expect pacer.offer(2, 601, 0) == bid(300, 0)
+}
+
+test "the value's share is held to the rate, and a pass for a floor takes in its time" {
+  var pacer = Pacer.new(Campaign { ..halved, max_per_window: 300 })
+  expect pacer.offer(1, 400, 0) == bid(200, 0)
+  expect pacer.offer(2, 202, 99) == :pass(:at_max_rate)
+  expect pacer.offer_with_floor(2, 202, 100, 102) == :pass(:below_floor)
+  expect pacer.offer(2, 202, 50) == bid(101, 100)
+}
+
+test "the share of the largest value is exact" {
+  most = Int.max_value()
+  var pacer = Pacer.new(Campaign {
+    ..with_shares(9999, 9999),
+    budget: most,
+    max_bid: most,
+    max_per_window: most,
+  })
+
+  expect pacer.offer(1, most, 0) == bid(9_222_449_699_651_090_329, 0)
+}
+
+test "a restored bid keeps its amount under a lower share" {
+  var first = Pacer.new(halved)
+  expect first.offer(1, 1000, 0) == bid(500, 0)
+
+  var second = Pacer.new(with_shares(1000, 1000))
+  expect second.restore_bid(1, 500, 0)
+  expect second.current_share() == 1000 and second.money() == (0, 500, 500, 0)
+  expect second.offer(2, 1000, 0) == bid(100, 0)
+  expect second.record_win(1, 500) == :accepted and second.money() == (500, 100, 400, 0)
+}

@@ -21,8 +21,20 @@ type Amount = Int where -1 <= it <= 15
 type Wait = Int where -2 <= it <= 6
 type Limit = Int where 1 <= it <= 24
 type Window = Int where 1 <= it <= 8
+type Share = Int where 1 <= it <= 10_000
 
-data Limits { max_bid: Limit = 12, max_per_window: Limit = 20, window_ms: Window = 4 }
+// The lesser of the shares is the least one, and the other is the starting one.
+data Limits {
+  max_bid: Limit = 12,
+  max_per_window: Limit = 20,
+  window_ms: Window = 4,
+  shares: (Share, Share)? = none,
+}
+
+fn Limits.least_and_starting_share(self) -> (Int, Int) {
+  (a, b) = @shares else return (0, 0)
+  (min(a, b), max(a, b))
+}
 
 // An offer may have a floor.
 type Step =
@@ -40,9 +52,9 @@ fn Record.held(self) -> Int {
   if @is_answered { @price else 0 } else { @amount }
 }
 
-fn capped(records: [Record], limits: Limits, value: Int) -> Int {
+fn capped(records: [Record], limits: Limits, value: Int, share: Int) -> Int {
   left = 60 - records.sum(record => record.held())
-  min(min(value, limits.max_bid), min(limits.max_per_window, left))
+  min(min(value * share / 10_000, limits.max_bid), min(limits.max_per_window, left))
 }
 
 // `latest` is the latest time of any offer that was considered, including this one.
@@ -52,12 +64,13 @@ fn reason_to_pass(
   value: Int,
   floor: Int?,
   threshold: Int,
+  share: Int,
   latest: Int,
 ) -> Pass? {
   held = records.sum(record => record.held())
   recent =
     records.filter(record => latest - record.time < limits.window_ms).sum(record => record.held())
-  amount = capped(records, limits, value)
+  amount = capped(records, limits, value, share)
   if value < threshold { return :low_value }
   if held >= 60 { return :out_of_budget }
   if amount == 0 or (floor is some(least) and amount < least) { return :below_floor }
@@ -70,8 +83,17 @@ fn notify(edit pacer: Pacer, auction: u64, price: Int?) -> Receipt {
 }
 
 fn restart(journal: [Journaled], limits: Limits) -> Pacer {
-  Limits { max_bid, max_per_window, window_ms } = limits
-  var pacer = Pacer.new(Campaign { ..campaign, max_bid, max_per_window, window_ms })
+  Limits { max_bid, max_per_window, window_ms, .. } = limits
+  (least_share, starting_share) = limits.least_and_starting_share()
+  var pacer = Pacer.new(Campaign {
+    ..campaign,
+    max_bid,
+    max_per_window,
+    window_ms,
+    least_share,
+    starting_share,
+  })
+
   for entry in journal {
     match entry {
       :bid(auction, amount, time) => expect pacer.restore_bid(auction, amount, time)
@@ -79,6 +101,7 @@ fn restart(journal: [Journaled], limits: Limits) -> Pacer {
     }
   }
 
+  expect pacer.current_share() == if limits.shares is none { 10_000 } else { starting_share }
   pacer
 }
 
@@ -110,11 +133,12 @@ fn answer(
   }
 }
 
-test "the pacer agrees with a plain list of bids, across restarts with any cap and rate" (
+test "the pacer agrees with a plain list of bids, across restarts with any cap, rate and shares" (
   steps: List<Step>,
   start: Amount,
+  shares: (Share, Share)?,
 ) {
-  var pacer = Pacer.new(campaign), limits = Limits {}, journal = List<Journaled>()
+  var limits = Limits { shares }, journal = List<Journaled>(), pacer = restart(journal, limits)
   var records = List<Record>(), now = 2 * start, latest = 0
 
   for step in steps {
@@ -122,6 +146,7 @@ test "the pacer agrees with a plain list of bids, across restarts with any cap a
       :offer(auction, value, wait, floor) => {
         now += wait
         threshold = pacer.current_threshold()
+        share = pacer.current_share()
         decision = if floor is some(least) {
           pacer.offer_with_floor(auction, value, now, least)
         } else {
@@ -134,10 +159,11 @@ test "the pacer agrees with a plain list of bids, across restarts with any cap a
           expect decision == :pass(:already_entered)
         } else {
           latest = max(latest, now)
-          if reason_to_pass(records, limits, value, floor, threshold, latest) is some(reason) {
+          if reason_to_pass(records, limits, value, floor, threshold, share, latest)
+              is some(reason) {
             expect decision == :pass(reason)
           } else {
-            amount = capped(records, limits, value)
+            amount = capped(records, limits, value, share)
             expect decision is :bid(bid) and bid.amount == amount and bid.placed_at_ms == latest
             journal.push(:bid(auction, amount, latest))
             records.push(Record { auction, amount, time: latest })
@@ -154,6 +180,9 @@ test "the pacer agrees with a plain list of bids, across restarts with any cap a
         latest = records.last()?.time else 0
       }
     }
+
+    least = if limits.shares is none { 10_000 } else { limits.least_and_starting_share().0 }
+    expect least <= pacer.current_share() <= 10_000
 
     totals = pacer.totals()
     bill = records.sum(record => record.price else 0)

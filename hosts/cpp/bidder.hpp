@@ -76,6 +76,12 @@ class Bidder {
     return pacer_Pacer_current_threshold(&pacer_.handle);
   }
 
+  // In ten-thousandths.
+  int64_t share() const {
+    std::lock_guard lock(mutex_);
+    return pacer_Pacer_current_share(&pacer_.handle);
+  }
+
  private:
   // As a member of its own, this is freed even if Bidder's constructor throws.
   struct OwnedPacer {
@@ -102,6 +108,7 @@ class Bidder {
       case pacer_BadCampaign_traffic: return "traffic has a negative weight or an unusable total";
       case pacer_BadCampaign_lead: return "lead_ms isn't positive";
       case pacer_BadCampaign_threshold: return "starting_threshold isn't positive";
+      case pacer_BadCampaign_share: return "least_share or starting_share is out of range";
     }
     return "the campaign is bad";
   }

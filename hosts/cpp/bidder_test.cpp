@@ -32,7 +32,9 @@ static pacer_Campaign flat_campaign() {
           .traffic = {traffic, 1, 0},
           .lead_ms = 100,
           .starting_threshold = 1,
-          .expected_bids = 100};
+          .expected_bids = 100,
+          .least_share = 0,
+          .starting_share = 0};
 }
 
 // The whole budget may be committed at once, so only the cap and the rate hold bids back.
@@ -115,6 +117,8 @@ static void test_bad_setups_are_refused() {
   pacer_Campaign campaign = flat_campaign();
   EXPECT(refusal(campaign, {{JournalEntry::Kind::bid, 1, 30, 0}, {JournalEntry::Kind::win, 2, 5}}) ==
          "journal entry 1 doesn't fit");
+  campaign.least_share = 1;
+  EXPECT(refusal(campaign) == "least_share or starting_share is out of range");
   campaign.traffic = {};
   EXPECT(refusal(campaign) == "traffic has a negative weight or an unusable total");
 }
@@ -268,6 +272,21 @@ static void test_a_restart_under_a_lower_cap_and_rate() {
   EXPECT(has_totals(second, 450, 100) && second.totals().available == 450);
 }
 
+static void test_a_restart_under_a_lower_share() {
+  pacer_Campaign campaign = roomy_campaign();
+  campaign.least_share = campaign.starting_share = 5000;
+  std::vector<JournalEntry> journal;
+  Bidder first(campaign, [&](const JournalEntry &entry) { journal.push_back(entry); });
+  EXPECT(is_bid(first.offer(1, 1000, 0), 500));
+
+  campaign.least_share = campaign.starting_share = 1000;
+  Bidder second(campaign, nullptr, journal);
+  EXPECT(second.share() == 1000 && has_totals(second, 0, 500) && second.totals().available == 500);
+  EXPECT(is_bid(second.offer(2, 1000, 0), 100));
+  EXPECT(second.record_win(1, 500) == pacer_Receipt_accepted);
+  EXPECT(has_totals(second, 500, 100) && second.totals().available == 400);
+}
+
 static void test_a_restart_keeps_late_wins_and_the_overrun() {
   for (int64_t price : {300, 600}) {
     std::vector<JournalEntry> journal;
@@ -417,7 +436,8 @@ static void test_every_call_waits_for_a_change_to_be_journaled() {
                          [](Bidder &bidder) { bidder.record_win(9, 20); },
                          [](Bidder &bidder) { bidder.record_loss(9); },
                          [](Bidder &bidder) { bidder.totals(); },
-                         [](Bidder &bidder) { bidder.threshold(); }};
+                         [](Bidder &bidder) { bidder.threshold(); },
+                         [](Bidder &bidder) { bidder.share(); }};
 
   for (Call change : changes) {
     std::latch is_journaling(1), started(std::size(others));
@@ -530,6 +550,7 @@ int main() {
   test_a_restart_survives_one_failed_write();
   test_a_restart_keeps_the_books_and_the_rate();
   test_a_restart_under_a_lower_cap_and_rate();
+  test_a_restart_under_a_lower_share();
   test_a_restart_keeps_late_wins_and_the_overrun();
   test_threads_share_one_budget();
   test_threads_bid_answer_and_read_at_once();

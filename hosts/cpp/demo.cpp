@@ -35,7 +35,9 @@ static const pacer_Campaign campaign = {.budget = 1000 * dollar,
                                         .traffic = {traffic, 24, 0},
                                         .lead_ms = 15 * 60'000,
                                         .starting_threshold = 1,
-                                        .expected_bids = 500'000};
+                                        .expected_bids = 500'000,
+                                        .least_share = 0,
+                                        .starting_share = 0};
 
 static void audit(bool is_true, const char *rule) {
   if (is_true) return;

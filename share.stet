@@ -1,0 +1,24 @@
+// The part of an opportunity's value that's bid.
+
+must not panic
+
+import ./ledger { Money }
+
+// Shares are in ten-thousandths.
+const whole = 10_000
+
+pub type Share { pub readonly least: Int, pub readonly value: Int }
+  where 1 <= least <= value <= whole
+
+// Returns none if the settings are out of range. Two zeros give a share that's always the whole.
+pub fn Share.new(least: Int, starting: Int) -> Share? {
+  if least == 0 and starting == 0 { return Share { least: whole, value: whole } }
+  if 1 <= least <= starting <= whole { Share { least, value: starting } } else { none }
+}
+
+pub fn Share.part_of(self, money: Money) -> Money {
+  claim result == money * @value / 10_000, result <= money
+
+  // The plain product could overflow.
+  money / whole * @value + money % whole * @value / whole
+}
