@@ -1,11 +1,15 @@
 // Runs a $1,000 campaign against a simulated exchange for a day, with an outage from 09:00 to 11:00.
 // It audits the pacer from the exchange's side, and exits with 1 if a rule was broken.
 //
-// With --late-wins there's no outage, but the server gives up on a tenth of the wins and reports
-// them as losses, five minutes before their notices come.
-//
-// Usage: demo [--late-wins] [THOUSANDS_OF_OPPORTUNITIES]
+// Usage: demo [OPTIONS] [THOUSANDS_OF_OPPORTUNITIES]
+//   --shares LEAST STARTING  Bids a share of the value, in ten-thousandths.
+//   --first-price            A win costs its whole bid, and not the best rival's.
+//   --floors                 Every auction has a floor of 90% of its value, which a win must pay.
+//   --no-outage              The server stays up.
+//   --late-wins              There's no outage, but the server gives up on a tenth of the wins and
+//                            reports them as losses, five minutes before their notices come.
 #include <algorithm>
+#include <charconv>
 #include <cmath>
 #include <cstdio>
 #include <cstdlib>
@@ -26,18 +30,57 @@ static int64_t traffic[24] = {3,  2,  1, 1, 1,  2,  4,  6,  8,  9,  9, 10,
                               11, 10, 9, 9, 10, 11, 13, 14, 13, 10, 7, 4};
 static const int64_t total_traffic = std::accumulate(traffic, traffic + 24, int64_t{0});
 
-static const pacer_Campaign campaign = {.budget = 1000 * dollar,
-                                        .max_bid = dollar / 50,
-                                        .max_per_window = 20 * dollar,
-                                        .window_ms = window * 1000,
-                                        .starts_at_ms = 0,
-                                        .ends_at_ms = day * 1000,
-                                        .traffic = {traffic, 24, 0},
-                                        .lead_ms = 15 * 60'000,
-                                        .starting_threshold = 1,
-                                        .expected_bids = 500'000,
-                                        .least_share = 0,
-                                        .starting_share = 0};
+static const pacer_Campaign usual_day = {.budget = 1000 * dollar,
+                                         .max_bid = dollar / 50,
+                                         .max_per_window = 20 * dollar,
+                                         .window_ms = window * 1000,
+                                         .starts_at_ms = 0,
+                                         .ends_at_ms = day * 1000,
+                                         .traffic = {traffic, 24, 0},
+                                         .lead_ms = 15 * 60'000,
+                                         .starting_threshold = 1,
+                                         .expected_bids = 500'000,
+                                         .least_share = 0,
+                                         .starting_share = 0};
+
+struct Options {
+  pacer_Campaign campaign = usual_day;
+  double thousands = 5000;
+  bool has_outage = true, has_late_wins = false, is_first_price = false, has_floors = false;
+};
+
+template <typename Number>
+static bool parse(std::string_view text, Number &number) {
+  auto [end, error] = std::from_chars(text.begin(), text.end(), number);
+  return error == std::errc() && end == text.end();
+}
+
+static std::optional<Options> parse_options(int argc, char **argv) {
+  Options options;
+  for (int i = 1; i < argc; i++) {
+    std::string_view arg = argv[i];
+    if (arg == "--shares") {
+      if (i + 2 >= argc || !parse(argv[++i], options.campaign.least_share) ||
+          !parse(argv[++i], options.campaign.starting_share)) {
+        return std::nullopt;
+      }
+      options.campaign.expected_bids = 5'000'000;
+    } else if (arg == "--first-price") {
+      options.is_first_price = true;
+    } else if (arg == "--floors") {
+      options.has_floors = true;
+    } else if (arg == "--no-outage") {
+      options.has_outage = false;
+    } else if (arg == "--late-wins") {
+      options.has_late_wins = true;
+      options.has_outage = false;
+    } else if (i + 1 < argc || !parse(arg, options.thousands)) {
+      return std::nullopt;
+    }
+  }
+  if (!(options.thousands > 0 && std::isfinite(options.thousands))) return std::nullopt;
+  return options;
+}
 
 static void audit(bool is_true, const char *rule) {
   if (is_true) return;
@@ -45,26 +88,32 @@ static void audit(bool is_true, const char *rule) {
   std::exit(1);
 }
 
-// Runs second-price auctions. Its notices are late, and one in ten is sent twice.
+// Runs the auctions. Its notices are late, and one in ten is sent twice.
 class Exchange {
  public:
-  explicit Exchange(bool has_late_wins) : has_late_wins_(has_late_wins) {}
+  explicit Exchange(const Options &options) : options_(options) {}
 
   void run_auction(Bidder &bidder, int second) {
     uint64_t auction = ++auctions;
     double quality = normal_(rng_);
     int64_t value = price_of(quality);
-    pacer_Decision decision = bidder.offer(auction, value, second * 1000);
+    int64_t floor = options_.has_floors ? value * 9 / 10 : 0, share = bidder.share();
+    pacer_Decision decision = bidder.offer(auction, value, second * 1000, floor);
     if (decision.kind != pacer_Decision_bid) return;
 
     bids++;
-    audit(decision.bid.amount <= std::min(value, campaign.max_bid), "a bid is capped");
+    int64_t amount = decision.bid.amount;
+    audit(amount <= std::min(value * share / 10'000, options_.campaign.max_bid), "a bid is capped");
+    audit(amount >= floor, "a bid meets its floor");
     Notice notice = {auction, std::nullopt};
     int64_t rival = price_of(1 + quality / 2 + normal_(rng_));
-    if (decision.bid.amount >= rival) notice.price = rival;
+    if (amount >= rival) {
+      notice.price = options_.is_first_price ? amount : std::max(rival, floor);
+      value_won += value;
+    }
     billed_[second] += notice.price.value_or(0);
 
-    if (has_late_wins_ && notice.price && rng_() % 10 == 0) {
+    if (options_.has_late_wins && notice.price && rng_() % 10 == 0) {
       int gave_up = second + 1 + rng_() % max_notice_delay;
       notices_[gave_up].push_back({auction, std::nullopt});
       notices_[gave_up + late_win_delay].push_back(notice);
@@ -92,6 +141,7 @@ class Exchange {
   }
 
   uint64_t auctions = 0, bids = 0;
+  int64_t value_won = 0;
 
  private:
   struct Notice {
@@ -101,7 +151,7 @@ class Exchange {
 
   static int64_t price_of(double quality) { return std::llround(4000 * std::exp(quality * 0.6)); }
 
-  bool has_late_wins_;
+  Options options_;
   std::mt19937_64 rng_{7};
   std::normal_distribution<double> normal_;
   std::vector<std::vector<Notice>> notices_{last_notice + 1};
@@ -111,35 +161,29 @@ class Exchange {
 
 static double dollars(int64_t money) { return double(money) / dollar; }
 
-static void print_hour(const Bidder &bidder, int hours) {
+static void print_hour(const Bidder &bidder, const pacer_Campaign &campaign, int hours) {
   int64_t traffic_so_far = std::accumulate(traffic, traffic + hours, int64_t{0});
   pacer_Totals totals = bidder.totals();
-  std::printf("%02d:00 %8.2f %8.2f %9.2f %10.4f\n", hours,
+  std::printf("%02d:00 %8.2f %8.2f %9.2f %10.4f", hours,
               dollars(campaign.budget * traffic_so_far / total_traffic), dollars(totals.spent),
               dollars(totals.reserved), dollars(bidder.threshold()));
+  if (campaign.least_share > 0) std::printf(" %6lld", (long long)bidder.share());
+  std::puts("");
 }
 
-int main(int argc, char **argv) {
-  bool has_late_wins = argc > 1 && std::string_view(argv[1]) == "--late-wins";
-  if (has_late_wins) argc--, argv++;
-  char *end = nullptr;
-  double thousands = argc > 1 ? std::strtod(argv[1], &end) : 5000;
-  if (argc > 2 || (end && *end) || !(thousands > 0 && std::isfinite(thousands))) {
-    std::fputs("usage: demo [--late-wins] [THOUSANDS_OF_OPPORTUNITIES]\n", stderr);
-    return 2;
-  }
-
+static void run_day(const Options &options) {
+  const pacer_Campaign &campaign = options.campaign;
   Bidder bidder(campaign);
-  Exchange exchange(has_late_wins);
+  Exchange exchange(options);
   double waiting = 0;
-  std::puts(" time    curve    spent  reserved  threshold");
+  std::printf(" time    curve    spent  reserved  threshold%s\n", campaign.least_share > 0 ? "  share" : "");
   for (int second = 0; second < day; second++) {
-    if (has_late_wins || second < outage_start || second >= outage_end) {
+    if (!options.has_outage || second < outage_start || second >= outage_end) {
       exchange.deliver_notices(bidder, second);
-      waiting += thousands * 1000 * traffic[second / hour] / total_traffic / hour;
+      waiting += options.thousands * 1000 * traffic[second / hour] / total_traffic / hour;
       for (; waiting >= 1; waiting--) exchange.run_auction(bidder, second);
     }
-    if ((second + 1) % hour == 0) print_hour(bidder, (second + 1) / hour);
+    if ((second + 1) % hour == 0) print_hour(bidder, campaign, (second + 1) / hour);
   }
   exchange.deliver_notices(bidder, last_notice);
 
@@ -150,6 +194,7 @@ int main(int argc, char **argv) {
 
   std::printf("%llu opportunities, %llu bids, $%.2f spent\n", (unsigned long long)exchange.auctions,
               (unsigned long long)exchange.bids, dollars(billed));
+  std::printf("The wins were worth $%.2f\n", dollars(exchange.value_won));
   std::printf("The busiest ten minutes cost $%.2f of the $%.2f allowed\n", dollars(busiest),
               dollars(campaign.max_per_window));
   pacer_Totals totals = bidder.totals();
@@ -157,7 +202,23 @@ int main(int argc, char **argv) {
   audit(billed == totals.spent + totals.overrun && totals.reserved == 0, "the books match the bill");
 
   // A late win's money may have gone to other bids by the time that it's known.
-  if (has_late_wins) return 0;
+  if (options.has_late_wins) return;
   audit(billed <= campaign.budget, "the budget is kept");
   audit(busiest <= campaign.max_per_window, "the maximum rate is kept");
+}
+
+int main(int argc, char **argv) {
+  std::optional<Options> options = parse_options(argc, argv);
+  if (!options) {
+    std::fputs("usage: demo [--shares LEAST STARTING] [--first-price] [--floors] [--no-outage]\n"
+               "            [--late-wins] [THOUSANDS_OF_OPPORTUNITIES]\n", stderr);
+    return 2;
+  }
+
+  try {
+    run_day(*options);
+  } catch (const std::invalid_argument &bad_campaign) {
+    std::fprintf(stderr, "demo: %s\n", bad_campaign.what());
+    return 2;
+  }
 }
