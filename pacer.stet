@@ -106,17 +106,20 @@ pub type Pacer {
     every auction, bid in old @ledger.bids { @ledger.bids.get(auction)?.placed_at == bid.placed_at }
   }
 
-  // Only an offer moves the threshold.
-  claim every method except [offer, offer_with_floor] { @threshold.value == old @threshold.value }
+  // Only an offer moves the threshold or the share.
+  claim every method except [offer, offer_with_floor] {
+    @threshold.value == old @threshold.value and @share.value == old @share.value
+  }
 
-  // It moves a step at a time, and at most 180 times in the campaign's lead.
+  // They move a step at a time, and at most 180 times in the campaign's lead.
   claim every method {
     if @threshold.reviewed_at == old @threshold.reviewed_at {
-      @threshold.value == old @threshold.value
+      @threshold.value == old @threshold.value and @share.value == old @share.value
     } else {
       @threshold.reviewed_at == @ledger.clock
         and (@ledger.clock - old @threshold.reviewed_at) * 180 > @lead
         and ((@threshold.value - old @threshold.value).abs() - 1) * 16 <= old @threshold.value
+        and ((@share.value - old @share.value).abs() - 1) * 16 <= old @share.value
     }
   }
 
@@ -306,7 +309,7 @@ export fn Pacer.offer_with_floor(
   }
 
   @threshold.note_opportunity(outcome, @ledger)
-  @threshold.review(@ledger, @curve, @lead)
+  @threshold.review(edit @share, @ledger, @curve, @lead)
   decision
 }
 

@@ -431,3 +431,25 @@ test "a restored bid keeps its amount under a lower share" {
   expect second.offer(2, 1000, 0) == bid(100, 0)
   expect second.record_win(1, 500) == :accepted and second.money() == (500, 100, 400, 0)
 }
+
+test "an offer is decided at the share that it found, and then moves it if a review is due" {
+  var pacer = Pacer.new(with_shares(1000, 6400))
+  expect pacer.offer(1, 100, 5555) == bid(64, 5555) and pacer.current_share() == 6400
+  expect pacer.offer(2, 100, 5556) == bid(64, 5556) and pacer.current_share() == 5999
+  expect pacer.offer(3, 100, 5557) == bid(59, 5557) and pacer.current_share() == 5999
+  expect pacer.current_threshold() == 1
+}
+
+test "a long time without offers moves nothing, and the next offer takes one step" {
+  var pacer = Pacer.new(Campaign { ..with_shares(1000, 6400), starting_threshold: 32 })
+  expect pacer.offer(1, 0, 900_000) == :pass(:low_value) and pacer.current_share() == 6400
+  expect pacer.offer(1, 100, 900_000) == bid(64, 900_000)
+  expect pacer.current_share() == 6801 and pacer.current_threshold() == 32
+}
+
+test "a share that makes every bid 0, or puts it under its floor, rises until there are bids" {
+  var pacer = Pacer.new(Campaign { ..with_shares(1, 1), lead_ms: 18_000 }), now = 0
+  floor = each(0, 9)
+  while pacer.offer_with_floor(1, 10, now, floor) == :pass(:below_floor) { now += 101 }
+  expect pacer.totals().reserved == max(floor, 1) and pacer.current_threshold() == 1
+}

@@ -7,6 +7,13 @@ import ./ledger { Money }
 // Shares are in ten-thousandths.
 const whole = 10_000
 
+// A step moves the share by about one part in `divisor` of itself. Spending changes several times
+// as much as the share does, so near the right share, a large step overshoots and wins less value.
+pub table Step | divisor: Int {
+  large        | 16
+  small        | 64
+}
+
 pub type Share { pub readonly least: Int, pub readonly value: Int }
   where 1 <= least <= value <= whole
 
@@ -22,3 +29,11 @@ pub fn Share.part_of(self, money: Money) -> Money {
   // The plain product could overflow.
   money / whole * @value + money % whole * @value / whole
 }
+
+pub fn Share.is_at_least(self) -> Bool { @value == @least }
+
+pub fn Share.raise(edit self, step: Step) { @value = min(@value + @size_of(step), whole) }
+
+pub fn Share.lower(edit self, step: Step) { @value = max(@value - @size_of(step), @least) }
+
+fn Share.size_of(self, step: Step) -> Int { @value / step.divisor + 1 }

@@ -1,10 +1,12 @@
 // Steers the value that's worth bidding on, so that the money goes to the best opportunities and
-// not just the first. This works from estimates, and no limit on money depends on it.
+// not just the first, and the share of it that's bid. This works from estimates, and no limit on
+// money depends on it.
 
 must not panic
 
 import ./curve { Curve }
 import ./ledger { Ledger, Milliseconds, Money }
+import ./share { Share, Step }
 
 // A lead of 15 minutes gives a review every 5 seconds.
 const reviews_per_lead = 180
@@ -24,6 +26,9 @@ pub type Outcome =
   | placed(Money)
 
 type Move = raise | hold | lower
+
+// How a period's bids compare with the pace that would get spending back on the curve.
+type Pace = too_fast | behind | neither
 
 // A part of a period that's one window long, or shorter if the review comes first.
 data Stretch { started_at: Milliseconds, too_low: F64 = 0.0, was_full: Bool = false }
@@ -100,17 +105,33 @@ pub fn Threshold.note_late_win(edit self, price: Money) {
   @paid = min(@paid + F64(price), @offered)
 }
 
-// Compares spending with the curve and moves the threshold a step, if a review is due.
-pub fn Threshold.review(edit self, ledger: Ledger, curve: Curve, lead: Milliseconds) {
+// Compares spending with the curve and moves the threshold and the share a step, if a review is
+// due.
+pub fn Threshold.review(
+  edit self,
+  edit share: Share,
+  ledger: Ledger,
+  curve: Curve,
+  lead: Milliseconds,
+) {
   spec before = old self
   spec is_due = (ledger.clock - before.reviewed_at) * 180 > lead
+  spec verdict = before.pace(ledger, curve, lead).0
 
-  // It moves at most 180 times in a lead, and each time by at most a sixteenth and a unit.
+  // The threshold moves at most 180 times in a lead, and each time by at most a sixteenth and a
+  // unit.
   claim if is_due { @reviewed_at == ledger.clock } else { identical(self, before) }
   claim ((@value - before.value).abs() - 1) * 16 <= before.value
 
-  // It only moves for an opportunity that the move would have changed.
-  claim if @value > before.value { before.period.was_held_back() or before.period.placed > 0.0 }
+  // So does the share.
+  claim if not is_due { share.value == old share.value }
+  claim ((share.value - old share.value).abs() - 1) * 16 <= old share.value
+
+  // The threshold only moves for an opportunity that the move would have changed.
+  claim if @value > before.value {
+    before.period.was_held_back() or (before.period.placed > 0.0 and old share.value == share.least)
+  }
+
   claim if @value < before.value {
     before.period.had_too_low and not before.period.was_held_back()
   }
@@ -119,13 +140,38 @@ pub fn Threshold.review(edit self, ledger: Ledger, curve: Curve, lead: Milliseco
     @value > before.value or @value == Int.max_value()
   }
 
+  // The share falls exactly when bids outran the pace, if it can.
+  claim (share.value < old share.value)
+    == (is_due and verdict is :too_fast and old share.value > share.least)
+
+  // It only rises when spending is behind. Then it does if it can, unless it's at its least and
+  // the threshold falls instead.
+  claim if share.value > old share.value { verdict is :behind }
+  claim if is_due and verdict is :behind {
+    share.value > old share.value
+      or share.value == 10_000
+      or (share.value == share.least
+        and before.period.had_too_low
+        and (@value < before.value or @value == 1))
+  }
+
   if ledger.clock - @reviewed_at <= lead / reviews_per_lead { return }
 
+  (pace, share_step) = @pace(ledger, curve, lead)
+  (threshold_move, share_move) =
+    next_moves(pace, @period.was_held_back(), @period.had_too_low, share.is_at_least())
+
   step = @value / step_divisor + 1
-  @value = match @next_move(ledger, curve, lead) {
+  @value = match threshold_move {
     :raise => @value + min(step, Int.max_value() - @value)
     :hold => @value
     :lower => max(@value - step, 1)
+  }
+
+  match share_move {
+    :raise => share.raise(share_step)
+    :hold => {}
+    :lower => share.lower(share_step)
   }
 
   // If passes for a floor began a new period, the next bid would be measured against the pace of
@@ -134,12 +180,29 @@ pub fn Threshold.review(edit self, ledger: Ledger, curve: Curve, lead: Milliseco
   @reviewed_at = ledger.clock
 }
 
-// A move needs an opportunity that it would have changed, so a quiet spell leaves the threshold
-// alone.
-fn Threshold.next_move(self, ledger: Ledger, curve: Curve, lead: Milliseconds) -> Move {
-  // If the limits are turning opportunities away, it's better to choose which ones.
-  if @period.was_held_back() { return :raise }
+// Returns the threshold's move and the share's. Money is saved by bidding less before it's saved by
+// entering fewer auctions, so a share that's at its least waits for the threshold to come down.
+//
+// If the limits are turning opportunities away, it's better to choose which ones. The share then
+// has to make up for being behind, since low bids that lose can fill a limit and spend nothing.
+table next_moves(
+  pace: Pace,
+  was_held_back: Bool,
+  had_too_low: Bool,
+  share_is_least: Bool,
+) -> (Move, Move) {
+  :too_fast | false | _    | false => (:hold, :lower)
+  :too_fast | _     | _    | _     => (:raise, :lower)
+  :behind   | true  | _    | _     => (:raise, :raise)
+  :behind   | false | true | true  => (:lower, :hold)
+  :behind   | false | true | false => (:lower, :raise)
+  :behind   | false | _    | _     => (:hold, :raise)
+  :neither  | true  | _    | _     => (:raise, :hold)
+  :neither  | false | _    | _     => (:hold, :hold)
+}
 
+// Also returns the size of the share's step.
+fn Threshold.pace(self, ledger: Ledger, curve: Curve, lead: Milliseconds) -> (Pace, Step) {
   // Unanswered bids count for what they're likely to cost. Counting them in full would leave the
   // budget unspent, and leaving them out would overshoot whenever notices are late.
   cost_per_unit = if @offered > 0.0 { @paid / @offered } else { 1.0 }
@@ -152,6 +215,10 @@ fn Threshold.next_move(self, ledger: Ledger, curve: Curve, lead: Milliseconds) -
   wanted =
     F64(due - curve.due_by(@period.started_at)) + shortfall * F64(elapsed) / F64(time_to_close)
 
-  if @period.placed > 0.0 and @period.placed * cost_per_unit > wanted { return :raise }
-  if @period.had_too_low and shortfall > 0.0 { :lower } else { :hold }
+  // The share is quicker to rise than to fall, since the limits stop it from spending too much, and
+  // nothing else stops it from spending too little.
+  cost = @period.placed * cost_per_unit
+  step: Step = if wanted * 0.8 <= cost <= wanted * 2.0 { :small } else { :large }
+  if @period.placed > 0.0 and cost > wanted { return (:too_fast, step) }
+  (if shortfall > 0.0 { :behind } else { :neither }, step)
 }

@@ -25,14 +25,32 @@ fn after_placing(placed: Money, now: Milliseconds) -> Threshold {
 
 // Returns the value after a review at `now`, when what's been spent is `behind` the curve.
 fn Threshold.review_at(edit self, now: Milliseconds, behind: Int, reserved: Money = 0) -> Money {
+  @review_with_share(0, 0, now, behind, reserved).0
+}
+
+// Returns the share too.
+fn Threshold.review_with_share(
+  edit self,
+  least_share: Int,
+  starting_share: Int,
+  now: Milliseconds,
+  behind: Int,
+  reserved: Money = 0,
+) -> (Money, Int) {
   var ledger = Ledger.new(day, day, 1)
   ledger.reserve(1, now - behind)
   expect ledger.record_win(1, now - behind) == :accepted
   ledger.reserve(2, reserved)
   ledger.advance(now)
 
-  @review(ledger, Curve.new(day, [1], 0, day) else panic("the curve has traffic"), usual_lead)
-  @value
+  var share = Share.new(least_share, starting_share) else panic("the shares are in range")
+  @review(
+    edit share,
+    ledger,
+    Curve.new(day, [1], 0, day) else panic("the curve has traffic"),
+    usual_lead,
+  )
+  (@value, share.value)
 }
 
 // The curve's own pace is 200 in each of these. The rest is the period's share of the gap.
@@ -136,4 +154,39 @@ test "a bid that's more than the window holds doesn't make it count as full" {
   threshold.note(:too_low(1), 500_000)
   threshold.note(:at_max_rate(amount), 500_000)
   expect threshold.review_at(500_101, behind: 9000) == value
+}
+
+// Returns the threshold and the share after a review of these, where the least share is 3000.
+fn reviewed(outcomes: List<Outcome>, share: Int, behind: Int) -> (Money, Int) {
+  var threshold = Threshold.new(held, 500_000)
+  for outcome in outcomes { threshold.note(outcome, 500_000) }
+  threshold.review_with_share(3000, share, 500_101, behind)
+}
+
+test "bids that outrun the pace lower the share, and only raise the threshold once it's least" {
+  (share, after) = each((6400, (held, 5999)), (3001, (held, 3000)), (3000, (raised, 3000)))
+  expect reviewed([:placed(9000), :too_low(1)], share, behind: each(-9000, 9000)) == after
+}
+
+test "a limit raises the threshold, and leaves the share to the pace" {
+  limit = each(Outcome.limited, :at_max_rate(60))
+  expect reviewed([limit, :placed(9000)], 6400, behind: 0) == (raised, 5999)
+  expect reviewed([limit, :placed(1)], 6400, behind: 0) == (raised, 6400)
+  expect reviewed([limit, :placed(1), :too_low(1)], 3000, behind: 9000) == (raised, 3188)
+}
+
+test "being behind raises the share, unless it's least and the threshold can fall instead" {
+  other = each(Outcome.placed(1), :below_floor)
+  expect reviewed([other, :too_low(1)], 3000, behind: 9000) == (lowered, 3000)
+  expect reviewed([other, :too_low(1)], 6400, behind: 9000) == (lowered, 6801)
+  expect reviewed([other], 3000, behind: 9000) == (held, 3188)
+  expect reviewed([other], 9999, behind: 9000) == (held, 10_000)
+  expect reviewed([other, :too_low(1)], 6400, behind: 0) == (held, 6400)
+}
+
+// The right pace is 101 for the curve, and 101 more for the gap.
+test "the share takes a small step from four fifths of the right pace to twice it" {
+  (placed, share) =
+    each((161, 6801), (162, 6501), (202, 6501), (203, 6299), (404, 6299), (405, 5999))
+  expect reviewed([:placed(placed)], 6400, behind: 18_000) == (held, share)
 }

@@ -22,3 +22,41 @@ expect() {
 # At first price, a fixed share of 60% wins a dollar of value for each 60 cents.
 day --shares 6000 6000 --first-price --no-outage
 expect "$bill >= 990 && $bill <= 1000 && $value >= $bill / 0.6 - 0.02"
+
+expect_budget_used() {
+  expect "$bill >= 990 && $bill <= 1000"
+}
+
+# Runs a day without shares and then with them. They have to multiply its value by the first argument.
+expect_gain() {
+  gain=$1
+  shift
+  day "$@"
+  plain_value=$value
+  day --shares 1000 10000 "$@"
+  expect_budget_used
+  expect "$value >= $plain_value * $gain"
+}
+
+expect_hours_within_10_dollars() {
+  expect "$(awk '/^..:00/ && $2 - $3 <= 10 && $3 - $2 <= 10' $out/day.txt | wc -l) == 24"
+}
+
+expect_gain 1.25 --no-outage
+expect_hours_within_10_dollars
+expect_gain 1.50 --no-outage --first-price
+expect_hours_within_10_dollars
+
+# The usual day has the outage.
+expect_gain 1.15
+expect_gain 1.15 --no-outage 20000
+
+# A million opportunities are too few to use the budget, so the share has to stay up.
+day --no-outage 1000
+plain_bill=$bill
+day --shares 1000 10000 --no-outage 1000
+expect "$bill >= $plain_bill - 5 && $bill <= $plain_bill + 5"
+
+# At first, every bid is under its floor.
+day --shares 1000 1000 --floors --no-outage
+expect_budget_used

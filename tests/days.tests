@@ -42,12 +42,14 @@ data Report {
   spent_by_second: List<Int>,
   bids: Int = 0,
   top_quarter_bids: Int = 0,
+  value_won: Int = 0,
   // A hash of every decision, and of the threshold after it.
   answers: u64 = 0,
 }
 
-fn run_day(market: Market) -> Report {
-  var pacer = Pacer.new(campaign), rng = random.new(7), auction: u64 = 0
+fn run_day(market: Market, least_share: Int = 0, starting_share: Int = 0) -> Report {
+  var pacer = Pacer.new(Campaign { ..campaign, least_share, starting_share })
+  var rng = random.new(7), auction: u64 = 0
   var report = Report { spent_by_second: List.filled(day, 0) }
   var notices =
     List.filled(day + 2 * market.max_notice_delay + market.late_wins.1 + 1, List<Notice>())
@@ -79,6 +81,7 @@ fn run_day(market: Market) -> Report {
       rival = price_of(market, 1.0 + quality / 2.0 + rng.normal())
       price = if bid.amount >= rival { some(rival) } else { none }
       report.spent_by_second[second] += price else 0
+      if price is not none { report.value_won += value }
       (late_share, lateness) = market.late_wins
       if price is not none and late_share > 0.0 and rng.chance(late_share) {
         gave_up = second + 1 + rng.below(market.max_notice_delay)
@@ -183,4 +186,37 @@ test "a campaign without shares or floors gets exactly the answers that it alway
   )
 
   expect run_day(market).answers == answers
+}
+
+test "with shares, spending stays within 1% of the curve all day" {
+  market = each(
+    Market {},
+    Market { value_scale: 5.0 },
+    Market { seconds_per_unit: 1 },
+    Market { traffic: List.filled(24, 12) },
+    Market { late_wins: (0.1, 300) },
+  )
+
+  (least, starting) = each((1, 1), (1000, 10_000), (8000, 8000))
+  report = run_day(market, least, starting)
+  for hours in 1..=24 { expect report.lead_at(hours).abs() < 10 }
+}
+
+test "shares win more value, even if the least one leaves most of the steering to the threshold" {
+  (least, percent) = each((1000, 125), (8000, 110))
+  expect run_day(Market {}, least, 10_000).value_won * 100 >= run_day(Market {}).value_won * percent
+}
+
+// Low bids that lose can fill the window, so the share has to rise while the rate is turning bids
+// away. The rate holds back the evening's spending even without shares.
+test "with shares and notices ten minutes late, the budget gets used" {
+  report = run_day(Market { max_notice_delay: 600 }, 1000, each(1000, 10_000))
+  for hours in 1..=24 { expect report.lead_at(hours).abs() < 40 }
+  expect report.lead_at(24) > -10
+}
+
+test "with shares, a three-hour outage is made up, and never above the maximum rate" {
+  report = run_day(Market { outage: (9 * hour, 12 * hour) }, 1000, 10_000)
+  for hours in 15..=24 { expect report.lead_at(hours).abs() < 10 }
+  expect report.busiest_window() <= campaign.max_per_window
 }

@@ -80,6 +80,30 @@ test "the budget gets used, however much of a window the best opportunities woul
   expect percent_spent(uncapped, Extra { gap: gap / 5, count: 1, value }, seed) >= 99
 }
 
+type Share = Int where 1 <= it <= 10_000
+
+// A share of 1 needs over a hundred reviews to reach half, which is a third of the shorter day.
+const longer_day = Campaign { ..short_windows, budget: 25 * 60_000, ends_at_ms: 60_000 }
+
+test "low shares and bursts that fill their windows don't leave the budget unspent" {
+  (least_share, starting_share) = each((1, 1), (1, 100), (300, 300), (1000, 1000))
+  campaign = Campaign { ..longer_day, least_share, starting_share }
+  expect percent_spent(campaign, Extra { gap: 40, count: each(25, 500) }, seed: 0) >= 99
+}
+
+test "the budget gets used under any shares, with bursts or with bids that are too big" (
+  gap: Gap,
+  count: Count,
+  shares: (Share, Share),
+  seed: u16,
+) {
+  set_time_limit(120s)
+  (least_share, starting_share) = (min(shares.0, shares.1), max(shares.0, shares.1))
+  (campaign, extra) =
+    each((longer_day, Extra { gap, count }), (uncapped, Extra { gap, count: 1, value: 20_000 }))
+  expect percent_spent(Campaign { ..campaign, least_share, starting_share }, extra, seed) >= 99
+}
+
 // An opportunity comes every ten reviews, and the budget can buy four fifths of them. In between,
 // there may be others whose floors no bid could meet.
 fn sparse_day(has_floors: Bool) -> Pacer {
