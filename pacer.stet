@@ -4,7 +4,7 @@
 
 must not panic
 
-part proofs/replay
+part proofs/no_floor, proofs/replay
 
 import ./curve { Curve }
 import ./ledger { AuctionId, Ledger, Milliseconds, Money, Receipt, committed_between }
@@ -86,8 +86,6 @@ pub type Pacer {
   claim @curve.budget() == @ledger.budget, @max_bid > 0, @ledger.max_per_window > 0
   // No bid is dated after the day, where a restart would refuse it.
   claim @ledger.clock < @curve.ends_at
-  // **Share.** It stays within its bounds.
-  claim 1 <= @share.least <= @share.value <= 10_000
   // The settings never change.
   claim every method {
     identical(@curve, old @curve)

@@ -14,6 +14,7 @@ pub table Step | divisor: Int {
   small        | 64
 }
 
+// **Share.** It's always between the least and the whole.
 pub type Share { pub readonly least: Int, pub readonly value: Int }
   where 1 <= least <= value <= whole
 
