@@ -27,6 +27,9 @@ pub fn Share.new(least: Int, starting: Int) -> Share? {
 pub fn Share.part_of(self, money: Money) -> Money {
   claim result == money * @value / 10_000, result <= money
 
+  // A campaign without shares needn't wait for the divisions.
+  if @value == whole { return money }
+
   // The plain product could overflow.
   money / whole * @value + money % whole * @value / whole
 }

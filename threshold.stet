@@ -106,8 +106,8 @@ pub fn Threshold.note_late_win(edit self, price: Money) {
 }
 
 // Compares spending with the curve and moves the threshold and the share a step, if a review is
-// due.
-pub fn Threshold.review(
+// due. It's inline because every offer asks, and it seldom is.
+pub inline fn Threshold.review(
   edit self,
   edit share: Share,
   ledger: Ledger,
