@@ -1,14 +1,14 @@
 # Campaign Budget Pacer
 A library for a C++ bidding server. It decides which advertising auctions a campaign enters, so that its budget lasts the day, and it allows for bids whose results haven't arrived yet.
 
-The server offers each opportunity with its value and the time, and gets a capped bid or a pass. A bid's money is reserved until the server reports a win or a loss. The pacer compares spending with the expected traffic curve, and raises or lowers the *threshold*, which is the least value worth a bid.
+The server offers each opportunity with its value and the time, and gets a capped bid or a pass. A bid's money is reserved until the server reports a win or a loss. The pacer compares spending with the expected traffic curve, and raises or lowers the *threshold*, which is the least value worth a bid. If the campaign allows it, the pacer also steers the *share* of the value that it bids.
 
 ## Try it
     stet release pacer.stet --lib c -o dist/c
     c++ -std=c++20 -O2 -Idist/c hosts/cpp/demo.cpp dist/c/libpacer.a -pthread -o dist/demo
     dist/demo
 
-The demo runs a $1,000 day with a two-hour outage, and prints the curve, the spending and the threshold for each hour. With `--late-wins` it has no outage, and a tenth of its wins are first reported as losses. test/hosts.sh builds and runs the C++ tests.
+The demo runs a $1,000 day with a two-hour outage, and prints the curve, the spending and the threshold for each hour. With `--late-wins` it has no outage, and a tenth of its wins are first reported as losses. `--shares 1000 10000` runs it with that least and starting share, `--first-price` makes a win cost its whole bid, `--floors` gives each auction a floor of 90% of its value, and `--no-outage` keeps the server up. It ends with the bill and the value won. The scripts in test/ build and run the C++ tests.
 
 ## Use it
 dist/c/pacer.h is the C interface, and documents each setting and answer. hosts/cpp/bidder.hpp is a small class around it that threads can share. Build this like the demo, adding `-Ihosts/cpp`:
@@ -29,10 +29,13 @@ int main() {
       .traffic = {traffic, 4, 0},    // The last number is always 0.
       .lead_ms = 900'000,            // At most 15 minutes ahead of the curve.
       .starting_threshold = 1,
-      .expected_bids = 500'000,
+      .expected_bids = 1'000'000,
+      .least_share = 7'000,          // Bid from 70% to 100% of the value. Two zeros mean 100%.
+      .starting_share = 10'000,
   });
 
-  pacer_Decision decision = bidder.offer(/*auction=*/42, /*value=*/9'000, /*now_ms=*/1'000);
+  pacer_Decision decision = bidder.offer(/*auction=*/42, /*value=*/9'000, /*now_ms=*/1'000,
+                                         /*floor=*/2'000);  // The floor is optional.
   if (decision.kind == pacer_Decision_bid) {
     // Send decision.bid.amount to the exchange. Later, its notice arrives, perhaps twice.
     bidder.record_win(42, /*price=*/7'500);
@@ -47,6 +50,27 @@ int main() {
 - **Keep a journal if the server can restart,** since a new pacer starts with the whole budget. Bidder hands each change to a function of yours, which should save it before returning, and takes those entries back in its constructor. If your function throws, so does every later offer and notice, until you make a new Bidder from what was saved.
 - **Each bid takes about 50 bytes** until the pacer is freed, and a pass takes none. A bid and its notice together took under 0.5 µs in a run of 50 million. Set `expected_bids`, or an offer will pause whenever the table grows (270 ms at ten million bids). Running out of memory aborts the process.
 
+## Shares and floors
+With shares, the pacer saves money by bidding less, and only enters fewer auctions once the share is down to `least_share` or a limit is turning bids away. Shares are in ten-thousandths, and `bidder.share()` reads the current one. A bid that would be 0 or under the offer's floor is passed as `below_floor`, and is never raised to meet it. In C, the call with a floor is `pacer_Pacer_offer_with_floor`.
+
+Lower bids win less often, so there are many more of them. This is the demo's second-price day of 5 million opportunities, without its outage:
+
+| `least_share` | Value won | Bids | Memory | Journal entries | Most reserved on the hour | Value won at first price |
+|-|-:|-:|-:|-:|-:|-:|
+| No shares | $1,586 | 0.2 million | 11 MB | 0.4 million | $2 | $1,041 |
+| 8,000 | $1,807 | 0.4 million | 22 MB | 0.9 million | $3 | $1,262 |
+| 7,000 | $1,970 | 0.9 million | 45 MB | 1.8 million | $4 | $1,434 |
+| 6,000 | $2,125 | 4.5 million | 230 MB | 9 million | $8 | $1,667 |
+| 1,000 | $2,114 | 4.6 million | 230 MB | 9 million | $8 | $1,715 |
+
+- **Memory.** Each bid takes about 50 bytes, won or lost. With a low `least_share`, nearly every opportunity can get a bid, so set `expected_bids` to the day's opportunities.
+- **Journal.** Each bid makes two entries, or three if it's a late win. Each is saved under Bidder's lock, and a restart replays them all. The busiest hour above writes about 200 a second.
+- **Reserved money.** More bids are open at once, and each counts in full against the window and the lead. When they fill either, the threshold rises, and the share gains less. If the rate is already tight or notices are slow, shares can leave more of the budget unspent: up to 5% more in a few of 400 simulated markets. So give `max_per_window` and `lead_ms` more room.
+
+**To choose `least_share`,** decide how many bids you can afford. If that's one for every opportunity, use 1,000, and the pacer finds the share. Otherwise begin near 8,000 and lower it day by day, since the number of bids climbs steeply as it nears the share that the pacer would find. If most auctions have a floor at some share of their value, don't go below that, or the pacer will alternate between bidding on everything and on nothing.
+
+Set `starting_share` to yesterday's usual share, or else to 10,000. A restart begins there again. With a 15-minute lead and steady offers, it takes at least a minute for the share to halve or double.
+
 ## Limits to plan for
 - **Report a result for every bid.** An unanswered one stays reserved all day. If the exchange sends no loss notices, report the losses yourself.
 - **Report a loss early only if you can bear an overrun.** A *late win*, which follows a reported loss, is charged, but its money may have gone to other bids. What the budget can't cover is the totals' `overrun`, so the bill is `spent` plus `overrun`. Bidding stops until freed money has paid it off. The bill, or a window, can end up over its limit by as much as the late wins that were still to come.
@@ -54,22 +78,24 @@ int main() {
 - **Money counts toward the rate at the time of its bid.** So a backlog of notices can raise `spent` faster than the rate.
 - **The rate doesn't span two days.** A window across midnight can take twice `max_per_window`.
 - **Use the server's own steady clock, and never a time from a request.** The pacer believes a jump ahead, and stays there with one window's money until the clock catches up. That can stop a campaign for the day, even across a restart if that offer got a bid.
-- **A restart may change the cap, the rate, the traffic or `lead_ms`, but only new bids are held to them.** Restored bids count in full, so offers are passed until the window has room and the curve has caught up. A lower budget is refused if any bid in the journal, even a lost one, wouldn't have fitted it.
+- **A restart may change the cap, the rate, the traffic, the shares or `lead_ms`, but only new bids are held to them.** Restored bids count in full, so offers are passed until the window has room and the curve has caught up. A lower budget is refused if any bid in the journal, even a lost one, wouldn't have fitted it.
 - **The best opportunities come first, even if their open bids fill the window.** If they're won for far less than their bids, much of the budget stays unspent. A lower `max_bid` avoids that.
 
 ## What's proved
-For any calls, with any numbers:
+For any calls, with any numbers and at any share:
 - Money spent plus money reserved never exceeds the budget. Reserved is the sum of the open bids, and spent plus overrun is the sum of the accepted wins' prices.
 - Only a late win causes an overrun or adds to one. While there is one, no money is available, no bid is placed or restored, and a new opportunity in the day that reaches the threshold is passed as `out_of_budget`.
 - A bid's money stays reserved until a notice for it is accepted, and no notice is refused for being late.
 - A bid's first win at a price from 0 to its amount is charged, even after a loss, unless a 64-bit total would overflow. No other win is. A won bid never changes again, a lost one can only be won, and a loss frees all that its bid reserved.
 - A notice or a restored bid that's refused changes nothing, not even the clock or what the threshold has learned. Nor does a repeated notice.
 - No new bid takes what the bids of any `window_ms` cost or reserve past `max_per_window`. Only a late win or a restored bid can.
-- No new bid exceeds the opportunity's value or `max_bid`.
+- The share is always from `least_share` to 10,000, and is always 10,000 in a campaign without shares.
+- A new bid is exactly the least of the value's share, `max_bid`, `max_per_window` and the money available, and is never below its floor. The share is the one from before the offer. A floor of 0 or less is the same as none.
+- An offer is passed as `below_floor` exactly when it's in the day, is new, reaches the threshold and finds money available, but its bid would be 0 or under the floor.
 - No offer takes the bill plus reserved past what the curve has due `lead_ms` later.
 - At every millisecond, the curve has due the expected traffic's share of the budget, or less than two units under it. What's due never falls, and if the last slot expects traffic, the whole budget isn't due until the day ends.
-- An opportunity gets a bid exactly when it's in the day, is new, reaches the threshold and fits those limits.
-- Only an offer moves the threshold, by at most a sixteenth and a unit, and at most 180 times in any `lead_ms`.
+- An opportunity gets a bid exactly when it's in the day, is new, reaches the threshold, and its bid is positive, meets the floor and fits those limits.
+- Only an offer moves the threshold or the share, each by at most a sixteenth and a unit, and only at a review. There are at most 180 reviews in any `lead_ms`.
 - A new pacer with the same budget and day accepts another's bids and accepted notices, in their order, whatever its other settings are. It then has the same bids and totals.
 - Nothing overflows or panics, and a notice never allocates.
 
@@ -78,13 +104,16 @@ No rule depends on a check of its own answer at run time.
 ### Where the proofs stop
 - They cover the Stet library, and assume that no call on a pacer overlaps one that edits it. Bidder's lock sees to that, and is only tested.
 - Time is what the server says it is. A bid is placed at the latest time that the pacer has taken in, which can be later than its own offer's.
-- A restored bid is held to the budget, but not to the rate, `max_bid`, the curve or a value.
+- A restored bid is held to the budget, but not to the rate, `max_bid`, the curve, a share or a floor.
 - The bill is what the accepted wins cost. A win that's refused, such as one above its bid, isn't counted even if the exchange bills it.
 - They're about one pacer's books, so the rate isn't kept across two days. Saving the journal and giving it back after a restart is the server's job.
-- They don't say that the threshold is a good one. One that stayed too high would leave the budget unspent and keep every claim.
+- They don't say that the threshold or the share is a good one. A threshold that stayed too high, or a share that stayed too low, would leave the budget unspent and keep every claim.
 
 ## What's only tested
 - How well the threshold steers. In simulated days with enough traffic and notices up to a minute late, spending stays within 0.5% of the budget from the curve at every hour, and makes up a three-hour outage. With up to half of the wins reported as losses five minutes before their notices, the bill stays within 1% of the budget from the curve. Bursts that fill up to a quarter of the windows, or bids that are too big for one, leave at most 1% unspent, where notices are prompt and the other traffic could spend the budget twice over. The pace that it aims for, its hurry at the end of the day and its estimate of what open bids will cost, late wins included, each have tests too.
-- Which reason is given for a refused notice, or for a pass when there's no overrun.
+- How well the share steers. On the demo's day, shares win at least 25% more value at second price and 50% more at first, within $10 of the curve at every hour. The budget still gets used after an outage, with four times the traffic, with bursts or slow notices, and when every bid starts under its floor. Which way a review moves the share is proved, given its judgment of whether bids outran the pace or spending is behind, but that judgment is only tested.
+- That passes for a floor don't raise the threshold.
+- That a campaign without shares or floors steers exactly as it did before there were either. Three simulated days have to give the answers that were recorded then.
+- Which reason is given for a refused notice, or for a pass other than `below_floor` when there's no overrun.
 - That no offer allocates until there are more than `expected_bids` bids, and that none has to build the table's index. The times and sizes above were measured by hand.
 - The C++ code: what it journals, that it stops when the journal fails, which histories it refuses, and that every call takes the lock.
