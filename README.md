@@ -69,7 +69,7 @@ Lower bids win less often, so there are many more of them. This is the demo's se
 
 **To choose `least_share`,** decide how many bids you can afford. If that's one for every opportunity, use 1,000, and the pacer finds the share. Otherwise begin near 8,000 and lower it day by day, since the number of bids climbs steeply as it nears the share that the pacer would find. If most auctions have a floor at some share of their value, don't go below that, or the pacer will alternate between bidding on everything and on nothing.
 
-Set `starting_share` to yesterday's usual share, or else to 10,000. A restart begins there again. With a 15-minute lead and steady offers, it takes at least a minute for the share to halve or double.
+Set `starting_share` to yesterday's usual share, or else to 10,000. A restart begins there again. With a 15-minute lead and steady offers, the share takes about a minute to halve or double at its fastest.
 
 ## Limits to plan for
 - **Report a result for every bid.** An unanswered one stays reserved all day. If the exchange sends no loss notices, report the losses yourself.
