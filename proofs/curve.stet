@@ -26,6 +26,8 @@ proof fn rounds_down_twice(
   // The point on the line and both marks were rounded down, each by less than a unit.
   prove due * day <= line < (due + 1) * day
   prove low * total <= budget * before < (low + 1) * total
+
+  // The later mark includes the slot's own traffic.
   prove high * total <= budget * (before + weight) < (high + 1) * total
 
   // The later mark's bound still holds when it's weighted by how far into the slot the time is.
