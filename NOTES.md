@@ -1,10 +1,10 @@
 # Notes
 
 ## Open questions
-None.
+- What should a cut to less than `spent` plus `reserved` do? The ticket on budget changes only refuses a negative budget, but taking this one would break rule 1, since bids that are out can't be called back. So it's refused, and the campaign goes on under its old budget until the server sets one that fits. That includes a cut to 0 that's meant to stop a campaign, and any cut during an overrun. The other choices are to cut as far as possible, or to let a cut cause an overrun.
 
 ## Rules that must always hold
-1. Money spent plus money reserved for unanswered bids never exceeds the budget, to the unit. Only a late win, which is one after a reported loss, can cause an overrun, and no bid is placed while there is one.
+1. Money spent plus money reserved for unanswered bids never exceeds the current budget, to the unit. Only a late win, which is one after a reported loss, can cause an overrun, and no bid is placed while there is one.
 2. Every accepted win is charged exactly once, however often its notice arrives. So spent plus overrun is the bill, also after a restart.
 3. No new bid takes a window past the maximum spending rate, even while catching up after an outage. Late wins and restored bids count in full, and nothing but those two can overfill a window.
 4. The share stays between `least_share` and 10,000. No new bid exceeds that share of its opportunity's value or the campaign's cap, or is below its floor.
@@ -12,6 +12,8 @@ None.
 6. The budget gets used: a worthwhile opportunity whose bid meets its floor and fits every limit gets that bid, and a lost bid's money comes back, once any overrun is paid off.
 7. These rules hold at any share, and a journal restores to the same totals under any shares.
 8. A campaign without shares, whose offers have no floors, gets exactly the answers that it did before there were either.
+9. A restart from the journal, with the settings that the day began with, comes back with the same budget and totals.
+10. A campaign whose budget is never changed gets exactly the answers that it did before it could be.
 
 ## Other rules
 - An unanswered bid stays reserved until the server reports its result.
@@ -36,6 +38,11 @@ None.
 - The share moves only at the threshold's reviews, after the offer's own decision, and by at most a sixteenth and a unit. It falls if bids outran the pace, and a limit alone never lowers it. Otherwise it rises if spending is behind, even while a limit is turning bids away, unless it's at its least and the threshold falls instead. Its step is about a sixty-fourth while bids are from four fifths of the pace to twice it.
 - A `below_floor` pass is never a reason for the threshold to rise, and doesn't shorten the time that the next bids' pace is measured over. Time without offers is no reason for the threshold or the share to move.
 - A burst that fills some of a review's windows isn't a reason for the threshold to rise, if half as much money was passed as too low in the other windows. Nor is a bid that the rate turns away for being more than all of its window's bids together.
+- A new budget is for the whole day, and may be set at any time and as often as the server likes. It's taken exactly when it's at least `spent` plus `reserved`, so a negative one never is, and the same or a higher one always is. A refused change changes nothing.
+- The totals and the next offer go by the new budget. Added money pays off any overrun before any becomes available. A cut keeps nothing back for late wins that may still come.
+- After a change, the curve is the one that the campaign would have had with that budget from the start of the day. A top-up is made up like an outage. If a cut leaves spending too far ahead, offers are passed until the curve catches up.
+- A change of budget has no time of its own, and doesn't move the clock, the threshold, the share or any other setting.
+- Every change that's taken is journaled, even one to the same budget. A restart begins from the campaign's own budget, and takes the changes in their turn, by the same rule. So under a higher budget than the day began with, it refuses a journaled top-up that left an overrun, if that's now a cut.
 - A restored bid isn't held to the curve. If it's ahead, offers are passed until the curve catches up.
 - A restored bid is taken back whatever the cap and the rate now are, and can be won at any price up to its own amount. It's refused if it's out of order, is there already, is outside the day, or doesn't fit the budget that was left at its turn, even if it was lost later.
 - A bid that `restore_bid` refuses changes nothing, not even the clock.
