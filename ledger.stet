@@ -71,8 +71,9 @@ pub type Ledger {
   }
 
   claim every method {
-    @budget == old @budget and @max_per_window == old @max_per_window and @window == old @window
+    @max_per_window == old @max_per_window and @window == old @window
   }
+  claim every method except [set_budget] { @budget == old @budget }
 
 pub fn Ledger.new(
   budget: Money,
@@ -116,6 +117,14 @@ pub fn Ledger.overrun(self) -> Money { @billed - @spent() }
 
 // Returns the money that's neither spent nor reserved.
 pub fn Ledger.available(self) -> Money { @budget - @spent() - @reserved }
+
+pub fn Ledger.set_budget(edit self, budget: Money) {
+  proved require budget >= @spent() + @reserved
+
+  claim identical(self, Ledger { ..old self, budget })
+
+  @budget = budget
+}
 
 // Returns the largest bid that the maximum rate allows at the ledger's time. It's negative if the
 // window is overfilled.

@@ -13,6 +13,7 @@ import ./threshold { Outcome, Threshold }
 
 // One campaign's settings for one day. Money is in whole units of the server's choosing.
 pub data Campaign {
+  // The budget that the day begins with, even after a restart.
   budget: Int,
   // The cap on any one new bid.
   max_bid: Int,
@@ -70,7 +71,7 @@ pub data Totals {
   reserved: Money,
   available: Money,
   // Money billed that the budget can't cover, because a late win's had gone to other bids. Whatever
-  // a notice frees pays this off before any becomes available.
+  // a notice frees or a top-up adds pays this off before any becomes available.
   overrun: Money,
 }
 
@@ -78,17 +79,24 @@ pub data Totals {
 pub type Pacer {
   ledger: Ledger,
   curve: Curve,
+  // The curve's marks are rounded, so another budget's can't be worked out from them.
+  traffic: List<Int>,
   threshold: Threshold,
   share: Share,
   max_bid: Money,
   lead: Milliseconds,
 }
   claim @curve.budget() == @ledger.budget, @max_bid > 0, @ledger.max_per_window > 0
+  // The curve is the one that the day would have begun with under the current budget.
+  claim Curve.new(@ledger.budget, @traffic, @curve.starts_at, @curve.ends_at) == @curve
   // No bid is dated after the day, where a restart would refuse it.
   claim @ledger.clock < @curve.ends_at
-  // The settings never change.
+  // Only set_budget changes the budget and its curve. The other settings never change.
+  claim every method except [set_budget] { identical(@curve, old @curve) }
   claim every method {
-    identical(@curve, old @curve)
+    identical(@traffic, old @traffic)
+      and @curve.starts_at == old @curve.starts_at
+      and @curve.ends_at == old @curve.ends_at
       and @max_bid == old @max_bid
       and @lead == old @lead
       and @share.least == old @share.least
@@ -139,7 +147,7 @@ pub type Pacer {
 
   // No bid is placed or restored while there's an overrun.
   claim every method {
-    if old @ledger.billed + old @ledger.reserved > @ledger.budget {
+    if old @ledger.billed + old @ledger.reserved > old @ledger.budget {
       @ledger.bids.size == (old @ledger.bids).size
     }
   }
@@ -189,6 +197,7 @@ export fn Pacer.new(campaign: Campaign) -> Pacer fails BadCampaign {
       and result.ledger.window == campaign.window_ms
       and result.ledger.bids.is_empty()
       and result.ledger.clock == 0
+      and result.traffic == campaign.traffic
       and result.max_bid == campaign.max_bid
       and result.lead == campaign.lead_ms
       and result.current_threshold() == campaign.starting_threshold
@@ -211,7 +220,15 @@ export fn Pacer.new(campaign: Campaign) -> Pacer fails BadCampaign {
   ledger =
     Ledger.new(campaign.budget, campaign.max_per_window, campaign.window_ms, campaign.expected_bids)
   threshold = Threshold.new(campaign.starting_threshold, campaign.starts_at_ms)
-  Pacer { ledger, curve, threshold, share, max_bid: campaign.max_bid, lead: campaign.lead_ms }
+  Pacer {
+    ledger,
+    curve,
+    traffic: campaign.traffic,
+    threshold,
+    share,
+    max_bid: campaign.max_bid,
+    lead: campaign.lead_ms,
+  }
 }
 
 // Decides on an auction that's worth `value` to the campaign. A bid's amount stays reserved until
@@ -406,10 +423,32 @@ export fn Pacer.record_loss(edit self, auction: AuctionId) -> Receipt {
   receipt
 }
 
+// Sets the budget for the whole day, and the curve with it. Returns false, and changes nothing, if
+// it's less than the totals' `spent` plus `reserved`, since that money can't be called back.
+export fn Pacer.set_budget(edit self, budget: Int) -> Bool {
+  spec before = old @ledger
+
+  // Only a cut can be refused, and only if it wouldn't cover the bill and the open bids.
+  claim result == (budget >= before.budget or budget >= before.billed + before.reserved)
+  claim if result { @current_budget() == budget } else { identical(self, old self) }
+  claim if budget == before.budget { identical(self, old self) }
+
+  claim identical(@ledger.bids, before.bids)
+  claim identical(@threshold, old @threshold), identical(@share, old @share)
+
+  if budget < @ledger.spent() + @ledger.reserved { return false }
+
+  @curve = Curve.new(budget, @traffic, @curve.starts_at, @curve.ends_at)
+    else panic("this traffic made a curve before")
+  @ledger.set_budget(budget)
+  true
+}
+
 // Puts back a bid that an earlier run of the server placed. After a restart, give a new pacer the
-// day's bids and notices in their first order, before any offer. Returns false, and changes
-// nothing, if the bid is out of order, is already there, or doesn't fit the day or the budget. The
-// cap, the rate and the curve only limit new bids, which have to allow for this one in full.
+// day's bids, notices and budgets in their first order, before any offer. Returns false, and
+// changes nothing, if the bid is out of order, is already there, or doesn't fit the day or the
+// budget. The cap, the rate and the curve only limit new bids, which have to allow for this one in
+// full.
 export fn Pacer.restore_bid(edit self, auction: AuctionId, amount: Int, placed_at_ms: Int) -> Bool {
   spec before = old @ledger
 
@@ -455,6 +494,12 @@ export fn Pacer.totals(self) -> Totals {
     available: @ledger.available(),
     overrun: @ledger.overrun(),
   }
+}
+
+export fn Pacer.current_budget(self) -> Money {
+  claim result == @ledger.budget
+
+  @ledger.budget
 }
 
 // Returns the least value that the next opportunity needs in order to get a bid.
