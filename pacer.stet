@@ -481,7 +481,7 @@ export fn Pacer.restore_bid(edit self, auction: AuctionId, amount: Int, placed_a
 
 export fn Pacer.totals(self) -> Totals {
   // **Budget.** Every unit is in exactly one of these, and none of them is negative.
-  claim result.spent + result.reserved + result.available == @ledger.budget
+  claim result.spent + result.reserved + result.available == @ledger.budget == @current_budget()
   claim result.reserved == @ledger.reserved
 
   // **Charged once.** The whole bill is shown, and none of it is overrun while money is available.
@@ -496,11 +496,7 @@ export fn Pacer.totals(self) -> Totals {
   }
 }
 
-export fn Pacer.current_budget(self) -> Money {
-  claim result == @ledger.budget
-
-  @ledger.budget
-}
+export fn Pacer.current_budget(self) -> Money { @ledger.budget }
 
 // Returns the least value that the next opportunity needs in order to get a bid.
 export fn Pacer.current_threshold(self) -> Money { @threshold.value }

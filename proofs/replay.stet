@@ -1,6 +1,6 @@
 // Proves that replaying a journal restores the books. A new pacer mirrors one with the same budget
-// and day, whatever its other settings, and goes on mirroring it if it's given each bid and each
-// accepted notice.
+// and day, whatever its other settings, and goes on mirroring it if it's given each bid, each
+// accepted notice and each budget that was taken.
 
 part of pacer
 
@@ -28,6 +28,7 @@ pub proof fn totals_agree(restored: Pacer, live: Pacer) {
   require mirrors(restored, live)
 
   claim restored.totals() == live.totals()
+  claim restored.current_budget() == live.current_budget()
 }
 
 // Each of these makes a call on `live`, and replays what the journal would be given. It returns
@@ -79,4 +80,12 @@ pub fn replay_loss(edit restored: Pacer, edit live: Pacer, auction: AuctionId) -
   claim result and mirrors(restored, live)
 
   live.record_loss(auction) is not :accepted or restored.record_loss(auction) is :accepted
+}
+
+pub fn replay_budget(edit restored: Pacer, edit live: Pacer, budget: Int) -> Bool {
+  proved require mirrors(restored, live)
+
+  claim result and mirrors(restored, live)
+
+  not live.set_budget(budget) or restored.set_budget(budget)
 }

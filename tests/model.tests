@@ -3,7 +3,7 @@
 import ../ledger { Receipt }
 import ../pacer { Campaign, Pacer, Pass }
 
-// The numbers are small, so that a short run meets every limit. Two units are due each millisecond.
+// The numbers are small, so that a short run meets every limit.
 const campaign = Campaign {
   budget: 60,
   max_bid: 12,
@@ -18,6 +18,7 @@ const campaign = Campaign {
 
 type Auction = u64 where it < 12
 type Amount = Int where -1 <= it <= 15
+type Budget = Int where -1 <= it <= 90
 type Wait = Int where -2 <= it <= 6
 type Limit = Int where 1 <= it <= 24
 type Window = Int where 1 <= it <= 8
@@ -41,10 +42,11 @@ type Step =
   | offer(Auction, Amount, Wait, Amount?)
   | win(Auction, Amount)
   | lose(Auction)
+  | set_budget(Budget)
   | restart(Limits)
 
 // A loss has no price.
-type Journaled = bid(Auction, Int, Int) | notice(Auction, Int?)
+type Journaled = bid(Auction, Int, Int) | notice(Auction, Int?) | budget(Int)
 
 data Record { auction: u64, amount: Int, time: Int, price: Int? = none, is_answered: Bool = false }
 
@@ -52,14 +54,15 @@ fn Record.held(self) -> Int {
   if @is_answered { @price else 0 } else { @amount }
 }
 
-fn capped(records: [Record], limits: Limits, value: Int, share: Int) -> Int {
-  left = 60 - records.sum(record => record.held())
+fn capped(records: [Record], budget: Int, limits: Limits, value: Int, share: Int) -> Int {
+  left = budget - records.sum(record => record.held())
   min(min(value * share / 10_000, limits.max_bid), min(limits.max_per_window, left))
 }
 
 // `latest` is the latest time of any offer that was considered, including this one.
 fn reason_to_pass(
   records: [Record],
+  budget: Int,
   limits: Limits,
   value: Int,
   floor: Int?,
@@ -70,11 +73,11 @@ fn reason_to_pass(
   held = records.sum(record => record.held())
   recent =
     records.filter(record => latest - record.time < limits.window_ms).sum(record => record.held())
-  amount = capped(records, limits, value, share)
+  amount = capped(records, budget, limits, value, share)
   if value < threshold { return :low_value }
-  if held >= 60 { return :out_of_budget }
+  if held >= budget { return :out_of_budget }
   if amount == 0 or (floor is some(least) and amount < least) { return :below_floor }
-  if held + amount > 2 * (latest + 8) { return :ahead_of_curve }
+  if held + amount > budget * (latest + 8) / 30 { return :ahead_of_curve }
   if recent + amount > limits.max_per_window { :at_max_rate } else { none }
 }
 
@@ -98,6 +101,7 @@ fn restart(journal: [Journaled], limits: Limits) -> Pacer {
     match entry {
       :bid(auction, amount, time) => expect pacer.restore_bid(auction, amount, time)
       :notice(auction, price) => expect notify(edit pacer, auction, price) == :accepted
+      :budget(budget) => expect pacer.set_budget(budget)
     }
   }
 
@@ -133,13 +137,13 @@ fn answer(
   }
 }
 
-test "the pacer agrees with a plain list of bids, across restarts with any cap, rate and shares" (
+test "the pacer agrees with a plain list of bids, across new budgets and restarts with any limits" (
   steps: List<Step>,
   start: Amount,
   shares: (Share, Share)?,
 ) {
   var limits = Limits { shares }, journal = List<Journaled>(), pacer = restart(journal, limits)
-  var records = List<Record>(), now = 2 * start, latest = 0
+  var records = List<Record>(), budget = 60, now = 2 * start, latest = 0
 
   for step in steps {
     match step {
@@ -159,11 +163,11 @@ test "the pacer agrees with a plain list of bids, across restarts with any cap, 
           expect decision == :pass(:already_entered)
         } else {
           latest = max(latest, now)
-          if reason_to_pass(records, limits, value, floor, threshold, share, latest)
+          if reason_to_pass(records, budget, limits, value, floor, threshold, share, latest)
               is some(reason) {
             expect decision == :pass(reason)
           } else {
-            amount = capped(records, limits, value, share)
+            amount = capped(records, budget, limits, value, share)
             expect decision is :bid(bid) and bid.amount == amount and bid.placed_at_ms == latest
             journal.push(:bid(auction, amount, latest))
             records.push(Record { auction, amount, time: latest })
@@ -172,6 +176,18 @@ test "the pacer agrees with a plain list of bids, across restarts with any cap, 
       }
       :win(auction, price) => answer(edit pacer, edit records, edit journal, auction, price)
       :lose(auction) => answer(edit pacer, edit records, edit journal, auction, none)
+      :set_budget(wanted) => {
+        // Only a late win may take the bids past the budget, or further past it.
+        held = records.sum(record => record.held())
+        is_taken = wanted >= 0 and held - wanted <= max(held - budget, 0)
+        steering = (pacer.current_threshold(), pacer.current_share())
+        expect pacer.set_budget(wanted) == is_taken
+        expect (pacer.current_threshold(), pacer.current_share()) == steering
+        if is_taken {
+          budget = wanted
+          journal.push(:budget(budget))
+        }
+      }
       :restart(changed) => {
         limits = changed
         pacer = restart(journal, limits)
@@ -187,9 +203,12 @@ test "the pacer agrees with a plain list of bids, across restarts with any cap, 
     totals = pacer.totals()
     bill = records.sum(record => record.price else 0)
     expect bill + totals.reserved == records.sum(record => record.held())
-    expect totals.spent == min(bill, 60 - totals.reserved)
+    expect totals.spent == min(bill, budget - totals.reserved)
     expect totals.spent + totals.overrun == bill
-    expect totals.available == max(60 - totals.reserved - bill, 0)
-    expect restart(journal, limits).totals() == totals
+    expect totals.available == max(budget - totals.reserved - bill, 0)
+    expect pacer.current_budget() == budget
+
+    restarted = restart(journal, limits)
+    expect restarted.totals() == totals and restarted.current_budget() == budget
   }
 }
