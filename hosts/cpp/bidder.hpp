@@ -15,23 +15,24 @@
 #include "pacer.h"
 
 struct JournalEntry {
-  enum class Kind { bid, win, loss };
+  enum class Kind { bid, win, loss, budget };
 
   Kind kind;
-  uint64_t auction;
-  int64_t money = 0;         // A bid's amount, or a win's price.
+  uint64_t auction;          // It's 0 for a budget.
+  int64_t money = 0;         // A bid's amount, a win's price, or the new budget.
   int64_t placed_at_ms = 0;  // Only a bid has this.
 };
 
 class Bidder {
  public:
   // This is called for each change to the books, in order, and before the change is returned. It
-  // mustn't call the Bidder. If it throws, so does every later offer and notice. Make a new Bidder
-  // from the entries that were written, and give it the notices that threw.
+  // mustn't call the Bidder. If it throws, so does every later offer, notice and set_budget. Make a
+  // new Bidder from the entries that were written, and give it the notices and budgets that threw.
   using Journal = std::function<void(const JournalEntry &)>;
 
-  // `history` is what the journal was given earlier in the day. Throws std::invalid_argument if the
-  // campaign is bad, or the history doesn't fit its day or its budget.
+  // `history` is what the journal was given earlier in the day, and the campaign's budget is the one
+  // that the day began with. Throws std::invalid_argument if the campaign is bad, or the history
+  // doesn't fit its day or its budget.
   explicit Bidder(const pacer_Campaign &campaign, Journal journal = nullptr,
                   const std::vector<JournalEntry> &history = {})
       : pacer_(campaign), journal_(std::move(journal)) {
@@ -64,6 +65,20 @@ class Bidder {
     pacer_Receipt receipt = pacer_Pacer_record_loss(&pacer_.handle, auction);
     if (receipt == pacer_Receipt_accepted) write({JournalEntry::Kind::loss, auction});
     return receipt;
+  }
+
+  // Sets the budget for the whole day. Returns false, and changes nothing, if it's less than the
+  // totals' `spent` plus `reserved`.
+  [[nodiscard]] bool set_budget(int64_t budget) {
+    std::unique_lock lock = lock_for_change();
+    bool is_taken = pacer_Pacer_set_budget(&pacer_.handle, budget);
+    if (is_taken) write({JournalEntry::Kind::budget, 0, budget});
+    return is_taken;
+  }
+
+  int64_t budget() const {
+    std::lock_guard lock(mutex_);
+    return pacer_Pacer_current_budget(&pacer_.handle);
   }
 
   pacer_Totals totals() const {
@@ -122,6 +137,8 @@ class Bidder {
         return pacer_Pacer_record_win(pacer, entry.auction, entry.money) == pacer_Receipt_accepted;
       case JournalEntry::Kind::loss:
         return pacer_Pacer_record_loss(pacer, entry.auction) == pacer_Receipt_accepted;
+      case JournalEntry::Kind::budget:
+        return pacer_Pacer_set_budget(pacer, entry.money);
     }
     return false;
   }

@@ -103,6 +103,7 @@ static void test_a_bid_under_its_floor_isnt_placed_or_journaled() {
 
 // A server may have logged these.
 static_assert(pacer_Pass_ahead_of_curve == 4 && pacer_Pass_at_max_rate == 5);
+static_assert(int(JournalEntry::Kind::loss) == 2);
 
 static void test_wild_numbers_are_answered() {
   Bidder bidder(flat_campaign());
@@ -127,7 +128,7 @@ static void test_a_history_that_doesnt_fit_is_refused() {
   using enum JournalEntry::Kind;
   const JournalEntry bad_entries[] = {{bid, 1, 30, 10}, {bid, 2, 99'981, 10}, {bid, 2, 30, 9},
                                       {win, 1, 20},     {win, 1, 21},         {loss, 1},
-                                      {loss, 2}};
+                                      {loss, 2},        {budget, 0, 19},      {budget, 0, -1}};
   for (const JournalEntry &bad : bad_entries) {
     EXPECT(refusal(flat_campaign(), {{bid, 1, 30, 10}, {win, 1, 20}, bad}) ==
            "journal entry 2 doesn't fit");
@@ -308,6 +309,91 @@ static void test_a_restart_keeps_late_wins_and_the_overrun() {
   }
 }
 
+static void test_a_restart_takes_the_budgets_in_their_turn() {
+  std::vector<JournalEntry> journal;
+  Bidder first(roomy_campaign(), [&](const JournalEntry &entry) { journal.push_back(entry); });
+  EXPECT(first.set_budget(2000));
+  for (uint64_t auction : {0, 1, 2}) EXPECT(is_bid(first.offer(auction, 600, auction * 100), 600));
+  EXPECT(first.record_loss(0) == pacer_Receipt_accepted && first.record_loss(1) == pacer_Receipt_accepted);
+  EXPECT(first.record_win(2, 250) == pacer_Receipt_accepted);
+  EXPECT(first.set_budget(500) && !first.set_budget(-1) && !first.set_budget(249));
+  EXPECT(first.budget() == 500 && journal.size() == 8);
+
+  Bidder second(roomy_campaign(), nullptr, journal);
+  EXPECT(second.budget() == 500 && has_totals(second, 250, 0) && second.totals().available == 250);
+  EXPECT(is_bid(second.offer(3, 600, 300), 250));
+}
+
+static void test_a_restart_keeps_a_top_up_that_left_an_overrun() {
+  using enum JournalEntry::Kind;
+  std::vector<JournalEntry> journal = {{bid, 1, 600}, {loss, 1},     {bid, 2, 600},
+                                       {bid, 3, 400}, {win, 1, 500}, {budget, 0, 1200}};
+  Bidder restarted(roomy_campaign(), nullptr, journal);
+  EXPECT(restarted.budget() == 1200 && has_totals(restarted, 200, 1000, 300));
+
+  // From here, 1,200 would be a cut that causes the overrun.
+  pacer_Campaign richer = roomy_campaign();
+  richer.budget = 1500;
+  EXPECT(refusal(richer, journal) == "journal entry 5 doesn't fit");
+}
+
+static void test_a_budget_that_cant_be_journaled_stops_the_bidder() {
+  int writes = 0;
+  Bidder bidder(roomy_campaign(), [&](const JournalEntry &) {
+    if (writes++ == 0) throw std::runtime_error("disk full");
+  });
+  EXPECT(throws([&] { (void)bidder.set_budget(2000); }));
+  EXPECT(throws([&] { bidder.offer(1, 600, 0); }));
+  EXPECT(throws([&] { (void)bidder.set_budget(3000); }) && writes == 1);
+}
+
+static void test_a_new_budget_doesnt_read_the_servers_traffic_again() {
+  int64_t traffic[] = {1, 2};
+  pacer_Campaign campaign = roomy_campaign();
+  campaign.traffic = {traffic, 2, 0};
+  campaign.lead_ms = 500'000;
+  Bidder bidder(campaign);
+  traffic[0] = 100;
+  EXPECT(bidder.set_budget(900));
+  EXPECT(is_pass(bidder.offer(1, 301, 0), pacer_Pass_ahead_of_curve) && is_bid(bidder.offer(1, 300, 0), 300));
+}
+
+// Each thread tops the budget up, bids, and then cuts it to what it last saw committed. Whether that's
+// taken depends on the others, so a restart only agrees if the journal has the true order.
+static void test_threads_change_the_budget_while_others_bid() {
+  pacer_Campaign campaign = roomy_campaign();
+  campaign.max_per_window = INT64_MAX;
+  std::vector<JournalEntry> journal;
+  Bidder bidder(campaign, [&](const JournalEntry &entry) { journal.push_back(entry); });
+
+  constexpr uint64_t thread_count = 8;
+  std::atomic<int64_t> bill = 0, changes = 0;
+  std::latch start(thread_count);
+  std::vector<std::thread> threads;
+  for (uint64_t i = 0; i < thread_count; i++) {
+    threads.emplace_back([&, i] {
+      start.arrive_and_wait();
+      for (uint64_t auction = i; auction < 80'000; auction += thread_count) {
+        changes += bidder.set_budget(bidder.budget() + 50);
+        pacer_Decision decision = bidder.offer(auction, 30, 0);
+        pacer_Totals totals = bidder.totals();
+        EXPECT(totals.overrun == 0);
+        changes += bidder.set_budget(totals.spent + totals.reserved);
+        if (decision.kind != pacer_Decision_bid) continue;
+
+        EXPECT(bidder.record_win(auction, decision.bid.amount) == pacer_Receipt_accepted);
+        bill += decision.bid.amount;
+      }
+    });
+  }
+  for (std::thread &thread : threads) thread.join();
+
+  EXPECT(bill > campaign.budget && bill <= bidder.budget() && has_totals(bidder, bill, 0));
+  EXPECT(std::ranges::count(journal, JournalEntry::Kind::budget, &JournalEntry::kind) == changes);
+  Bidder restarted(campaign, nullptr, journal);
+  EXPECT(restarted.budget() == bidder.budget() && has_totals(restarted, bill, 0));
+}
+
 // Every thread offers every auction and reports every win, as if each message came eight times.
 static void test_threads_share_one_budget() {
   pacer_Campaign campaign = flat_campaign();
@@ -429,12 +515,15 @@ static void test_every_call_waits_for_a_change_to_be_journaled() {
   using Call = void (*)(Bidder &);
   const Call changes[] = {[](Bidder &bidder) { bidder.offer(2, 30, 0); },
                           [](Bidder &bidder) { bidder.record_win(1, 20); },
-                          [](Bidder &bidder) { bidder.record_loss(1); }};
+                          [](Bidder &bidder) { bidder.record_loss(1); },
+                          [](Bidder &bidder) { (void)bidder.set_budget(500); }};
 
   // None of these changes the books, so the lock is all that they can wait for.
   const Call others[] = {[](Bidder &bidder) { bidder.offer(1, 30, 0); },
                          [](Bidder &bidder) { bidder.record_win(9, 20); },
                          [](Bidder &bidder) { bidder.record_loss(9); },
+                         [](Bidder &bidder) { (void)bidder.set_budget(-1); },
+                         [](Bidder &bidder) { bidder.budget(); },
                          [](Bidder &bidder) { bidder.totals(); },
                          [](Bidder &bidder) { bidder.threshold(); },
                          [](Bidder &bidder) { bidder.share(); }};
@@ -552,6 +641,11 @@ int main() {
   test_a_restart_under_a_lower_cap_and_rate();
   test_a_restart_under_a_lower_share();
   test_a_restart_keeps_late_wins_and_the_overrun();
+  test_a_restart_takes_the_budgets_in_their_turn();
+  test_a_restart_keeps_a_top_up_that_left_an_overrun();
+  test_a_budget_that_cant_be_journaled_stops_the_bidder();
+  test_a_new_budget_doesnt_read_the_servers_traffic_again();
+  test_threads_change_the_budget_while_others_bid();
   test_threads_share_one_budget();
   test_threads_bid_answer_and_read_at_once();
   test_threads_overrun_the_budget_with_late_wins();
