@@ -1,5 +1,5 @@
 #!/bin/sh
-# Runs the demo's day with shares, and compares it with the same day without them. It runs in the
+# Runs the demo's day with shares and without them, and with a new budget at noon. It runs in the
 # package's folder, beside hosts.sh, so it has a build of its own.
 set -eu
 
@@ -60,3 +60,12 @@ expect "$bill >= $plain_bill - 5 && $bill <= $plain_bill + 5"
 # At first, every bid is under its floor.
 day --shares 1000 1000 --floors --no-outage
 expect_budget_used
+
+# After a top-up or a cut at noon, spending is on the new curve from 14:00, and uses 99% of the budget.
+for budget in 1200 800; do
+  for shares in "0 0" "1000 10000"; do
+    day --shares $shares --no-outage --noon-budget $budget
+    expect "$bill >= $budget * 99 / 100 && $bill <= $budget"
+    expect "$(awk '/^..:00/ && $1 >= "14:00" && $2 - $3 <= 10 && $3 - $2 <= 10' $out/day.txt | wc -l) == 11"
+  done
+done

@@ -5,6 +5,7 @@
 //   --shares LEAST STARTING  Bids a share of the value, in ten-thousandths.
 //   --first-price            A win costs its whole bid, and not the best rival's.
 //   --floors                 Every auction has a floor of 90% of its value, which a win must pay.
+//   --noon-budget DOLLARS    Sets the day's budget to this at noon.
 //   --no-outage              The server stays up.
 //   --late-wins              There's no outage, but the server gives up on a tenth of the wins and
 //                            reports them as losses, five minutes before their notices come.
@@ -46,6 +47,7 @@ static const pacer_Campaign usual_day = {.budget = 1000 * dollar,
 struct Options {
   pacer_Campaign campaign = usual_day;
   double thousands = 5000;
+  std::optional<int64_t> noon_budget;
   bool has_outage = true, has_late_wins = false, is_first_price = false, has_floors = false;
 };
 
@@ -69,6 +71,10 @@ static std::optional<Options> parse_options(int argc, char **argv) {
       options.is_first_price = true;
     } else if (arg == "--floors") {
       options.has_floors = true;
+    } else if (arg == "--noon-budget") {
+      int32_t whole_dollars;
+      if (i + 1 >= argc || !parse(argv[++i], whole_dollars)) return std::nullopt;
+      options.noon_budget = whole_dollars * dollar;
     } else if (arg == "--no-outage") {
       options.has_outage = false;
     } else if (arg == "--late-wins") {
@@ -165,7 +171,7 @@ static void print_hour(const Bidder &bidder, const pacer_Campaign &campaign, int
   int64_t traffic_so_far = std::accumulate(traffic, traffic + hours, int64_t{0});
   pacer_Totals totals = bidder.totals();
   std::printf("%02d:00 %8.2f %8.2f %9.2f %10.4f", hours,
-              dollars(campaign.budget * traffic_so_far / total_traffic), dollars(totals.spent),
+              dollars(bidder.budget() * traffic_so_far / total_traffic), dollars(totals.spent),
               dollars(totals.reserved), dollars(bidder.threshold()));
   if (campaign.least_share > 0) std::printf(" %6lld", (long long)bidder.share());
   std::puts("");
@@ -178,6 +184,10 @@ static void run_day(const Options &options) {
   double waiting = 0;
   std::printf(" time    curve    spent  reserved  threshold%s\n", campaign.least_share > 0 ? "  share" : "");
   for (int second = 0; second < day; second++) {
+    if (options.noon_budget && second == 12 * hour) {
+      bool is_taken = bidder.set_budget(*options.noon_budget);
+      std::printf("A budget of $%.2f was %s\n", dollars(*options.noon_budget), is_taken ? "set" : "refused");
+    }
     if (!options.has_outage || second < outage_start || second >= outage_end) {
       exchange.deliver_notices(bidder, second);
       waiting += options.thousands * 1000 * traffic[second / hour] / total_traffic / hour;
@@ -203,7 +213,7 @@ static void run_day(const Options &options) {
 
   // A late win's money may have gone to other bids by the time that it's known.
   if (options.has_late_wins) return;
-  audit(billed <= campaign.budget, "the budget is kept");
+  audit(billed <= bidder.budget(), "the budget is kept");
   audit(busiest <= campaign.max_per_window, "the maximum rate is kept");
 }
 
@@ -211,7 +221,7 @@ int main(int argc, char **argv) {
   std::optional<Options> options = parse_options(argc, argv);
   if (!options) {
     std::fputs("usage: demo [--shares LEAST STARTING] [--first-price] [--floors] [--no-outage]\n"
-               "            [--late-wins] [THOUSANDS_OF_OPPORTUNITIES]\n", stderr);
+               "            [--late-wins] [--noon-budget DOLLARS] [THOUSANDS_OF_OPPORTUNITIES]\n", stderr);
     return 2;
   }
 
