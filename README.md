@@ -8,7 +8,7 @@ The server offers each opportunity with its value and the time, and gets a cappe
     c++ -std=c++20 -O2 -Idist/c hosts/cpp/demo.cpp dist/c/libpacer.a -pthread -o dist/demo
     dist/demo
 
-The demo runs a $1,000 day with a two-hour outage, and prints the curve, the spending and the threshold for each hour. With `--late-wins` it has no outage, and a tenth of its wins are first reported as losses. `--shares 1000 10000` runs it with that least and starting share, `--first-price` makes a win cost its whole bid, `--floors` gives each auction a floor of 90% of its value, and `--no-outage` keeps the server up. It ends with the bill and the value won. The scripts in test/ build and run the C++ tests.
+The demo runs a $1,000 day with a two-hour outage, and prints the curve, the spending and the threshold for each hour. With `--late-wins` it has no outage, and a tenth of its wins are first reported as losses. `--shares 1000 10000` runs it with that least and starting share, `--first-price` makes a win cost its whole bid, `--floors` gives each auction a floor of 90% of its value, `--noon-budget 1200` sets the budget to $1,200 at noon, and `--no-outage` keeps the server up. It ends with the bill and the value won. The scripts in test/ build and run the C++ tests.
 
 ## Use it
 dist/c/pacer.h is the C interface, and documents each setting and answer. hosts/cpp/bidder.hpp is a small class around it that threads can share. Build this like the demo, adding `-Ihosts/cpp`:
@@ -47,8 +47,33 @@ int main() {
 
 - **Use one pacer for each campaign and day,** and keep yesterday's until its last notices are in.
 - **Make `window_ms` and `lead_ms` several times the usual delay of a notice,** and the window's money many times `max_bid`. Unanswered bids count in full against both, so tight settings leave money unspent.
-- **Keep a journal if the server can restart,** since a new pacer starts with the whole budget. Bidder hands each change to a function of yours, which should save it before returning, and takes those entries back in its constructor. If your function throws, so does every later offer and notice, until you make a new Bidder from what was saved.
+- **Keep a journal if the server can restart,** since a new pacer starts with the whole budget. Bidder hands each change to a function of yours, which should save it before returning, and takes those entries back in its constructor. If your function throws, so does every later offer, notice and change of budget, until you make a new Bidder from what was saved.
 - **Each bid takes about 50 bytes** until the pacer is freed, and a pass takes none. A bid and its notice together took under 0.5 µs in a run of 50 million. Set `expected_bids`, or an offer will pause whenever the table grows (270 ms at ten million bids). Running out of memory aborts the process.
+
+## Change the budget
+Give a running pacer the new budget for the whole day, and not the difference. In C, the calls are `pacer_Pacer_set_budget` and `pacer_Pacer_current_budget`.
+
+```cpp
+if (!bidder.set_budget(1'200'000'000)) std::puts("refused");  // The day now has $1,200.
+std::printf("budget %lld\n", (long long)bidder.budget());
+```
+
+The totals and the next offer go by it, and the curve becomes the one that the day would have had with it from the start. A top-up first pays off any overrun, and is then made up like an outage, under the same maximum rate. If a cut leaves spending too far ahead of the curve, offers are passed until the curve catches up. The clock, the threshold and the share stay where they are.
+
+**A budget that's less than `spent` plus `reserved` is refused,** since that money can't be called back, and the campaign goes on under its old one. So is a negative budget, and any cut during an overrun. To cut as far toward `wanted` as possible, while other threads bid:
+
+```cpp
+for (int64_t budget = wanted; !bidder.set_budget(budget);) {
+  pacer_Totals totals = bidder.totals();
+  budget = std::max(wanted, totals.spent + totals.reserved);
+}
+```
+
+Open bids that then lose free money for new ones, so run it again as their notices come. To stop a campaign outright, stop offering.
+
+- **Restart with the budget that the day began with.** Each change that's taken is a journal entry of kind `budget`, with the amount in `money`, and a restart takes them in their turn. Your journal has to save and read back that kind.
+- **A cut keeps nothing back for late wins.** One that comes afterward is still charged, and can cause an overrun.
+- **A change rebuilds the curve,** however many bids there are. That took 0.2 µs for 24 slots of traffic, and 0.5 ms for 86,400.
 
 ## Shares and floors
 With shares, the pacer saves money by bidding less, and only enters fewer auctions once the share is down to `least_share` or a limit is turning bids away. Shares are in ten-thousandths, and `bidder.share()` reads the current one. A bid that would be 0 or under the offer's floor is passed as `below_floor`, and is never raised to meet it. In C, the call with a floor is `pacer_Pacer_offer_with_floor`.
@@ -78,13 +103,14 @@ Set `starting_share` to yesterday's usual share, or else to 10,000. A restart be
 - **Money counts toward the rate at the time of its bid.** So a backlog of notices can raise `spent` faster than the rate.
 - **The rate doesn't span two days.** A window across midnight can take twice `max_per_window`.
 - **Use the server's own steady clock, and never a time from a request.** The pacer believes a jump ahead, and stays there with one window's money until the clock catches up. That can stop a campaign for the day, even across a restart if that offer got a bid.
-- **A restart may change the cap, the rate, the traffic, the shares or `lead_ms`, but only new bids are held to them.** Restored bids count in full, so offers are passed until the window has room and the curve has caught up. A lower budget is refused if any bid in the journal, even a lost one, wouldn't have fitted it.
+- **A restart may change the cap, the rate, the traffic, the shares or `lead_ms`, but only new bids are held to them.** Restored bids count in full, so offers are passed until the window has room and the curve has caught up. A lower budget is refused if any bid in the journal, even a lost one, wouldn't have fitted it. A higher one is refused if it makes a journaled change into a cut below what was then spent and reserved, which only happens to one that left an overrun.
 - **The best opportunities come first, even if their open bids fill the window.** If they're won for far less than their bids, much of the budget stays unspent. A lower `max_bid` avoids that.
 
 ## What's proved
 For any calls, with any numbers and at any share:
-- Money spent plus money reserved never exceeds the budget. Reserved is the sum of the open bids, and spent plus overrun is the sum of the accepted wins' prices.
+- Money spent plus money reserved never exceeds the current budget. Reserved is the sum of the open bids, and spent plus overrun is the sum of the accepted wins' prices.
 - Only a late win causes an overrun or adds to one. While there is one, no money is available, no bid is placed or restored, and a new opportunity in the day that reaches the threshold is passed as `out_of_budget`.
+- A new budget is taken exactly when it's no lower than the current one, or covers the bill and the open bids. The totals then add up to it, and the curve is the one that a new pacer would have with it. No bid, no other setting, and nothing of the clock, the threshold or the share changes. A refused budget changes nothing, and nor does the same one. No other call changes the budget or the curve.
 - A bid's money stays reserved until a notice for it is accepted, and no notice is refused for being late.
 - A bid's first win at a price from 0 to its amount is charged, even after a loss, unless a 64-bit total would overflow. No other win is. A won bid never changes again, a lost one can only be won, and a loss frees all that its bid reserved.
 - A notice or a restored bid that's refused changes nothing, not even the clock or what the threshold has learned. Nor does a repeated notice.
@@ -96,7 +122,7 @@ For any calls, with any numbers and at any share:
 - At every millisecond, the curve has due the expected traffic's share of the budget, or less than two units under it. What's due never falls, and if the last slot expects traffic, the whole budget isn't due until the day ends.
 - An opportunity gets a bid exactly when it's in the day, is new, reaches the threshold, and its bid is positive, meets the floor and fits those limits.
 - Only an offer moves the threshold or the share, each by at most a sixteenth and a unit, and only at a review. There are at most 180 reviews in any `lead_ms`.
-- A new pacer with the same budget and day accepts another's bids and accepted notices, in their order, whatever its other settings are. It then has the same bids and totals.
+- A new pacer with the same starting budget and day accepts another's bids, accepted notices and changes of budget, in their order, whatever its other settings are. It then has the same budget, bids and totals.
 - Nothing overflows or panics, and a notice never allocates.
 
 No rule depends on a check of its own answer at run time.
@@ -112,8 +138,9 @@ No rule depends on a check of its own answer at run time.
 ## What's only tested
 - How well the threshold steers. In simulated days with enough traffic and notices up to a minute late, spending stays within 0.5% of the budget from the curve at every hour, and makes up a three-hour outage. With up to half of the wins reported as losses five minutes before their notices, the bill stays within 1% of the budget from the curve. Bursts that fill up to a quarter of the windows, or bids that are too big for one, leave at most 1% unspent, where notices are prompt and the other traffic could spend the budget twice over. The pace that it aims for, its hurry at the end of the day and its estimate of what open bids will cost, late wins included, each have tests too.
 - How well the share steers. On the demo's day, shares win at least 25% more value at second price and 50% more at first, within $10 of the curve at every hour. The budget still gets used after an outage, with four times the traffic, with bursts or slow notices, and when every bid starts under its floor. Which way a review moves the share is proved, given its judgment of whether bids outran the pace or spending is behind, but that judgment is only tested.
+- How well spending follows a new budget. On the demo's day, with shares or without, a change to $1,200 or $800 at noon is within $10 of the new curve from 14:00, and at least 99% of it is spent.
 - That passes for a floor don't raise the threshold.
-- That a campaign without shares or floors steers exactly as it did before there were either. Three simulated days have to give the answers that were recorded then.
+- That a campaign without shares, floors or changes of budget steers exactly as it did before there were any. Three simulated days have to give the answers that were recorded then.
 - Which reason is given for a refused notice, or for a pass other than `below_floor` when there's no overrun.
 - That no offer allocates until there are more than `expected_bids` bids, and that none has to build the table's index. The times and sizes above were measured by hand.
 - The C++ code: what it journals, that it stops when the journal fails, which histories it refuses, and that every call takes the lock.
