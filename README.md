@@ -107,33 +107,48 @@ Set `starting_share` to yesterday's usual share, or else to 10,000. A restart be
 - **The best opportunities come first, even if their open bids fill the window.** If they're won for far less than their bids, much of the budget stays unspent. A lower `max_bid` avoids that.
 
 ## What's proved
-For any calls, with any numbers and at any share:
-- Money spent plus money reserved never exceeds the current budget. Reserved is the sum of the open bids, and spent plus overrun is the sum of the accepted wins' prices.
-- Only a late win causes an overrun or adds to one. While there is one, no money is available, no bid is placed or restored, and a new opportunity in the day that reaches the threshold is passed as `out_of_budget`.
-- A new budget is taken exactly when it's no lower than the current one, or covers the bill and the open bids. The totals then add up to it, and the curve is the one that a new pacer would have with it. No bid, no other setting, and nothing of the clock, the threshold or the share changes. A refused budget changes nothing, and nor does the same one. No other call changes the budget or the curve.
-- A bid's money stays reserved until a notice for it is accepted, and no notice is refused for being late.
-- A bid's first win at a price from 0 to its amount is charged, even after a loss, unless a 64-bit total would overflow. No other win is. A won bid never changes again, a lost one can only be won, and a loss frees all that its bid reserved.
-- A notice or a restored bid that's refused changes nothing, not even the clock or what the threshold has learned. Nor does a repeated notice.
-- No new bid takes what the bids of any `window_ms` cost or reserve past `max_per_window`. Only a late win or a restored bid can.
+These hold for any calls, with any numbers and at any share. The *bill* is the sum of the accepted wins' prices, and a *late win* is one that follows a reported loss.
+
+**The budget**
+- `reserved` is the sum of the open bids, and `spent` plus `overrun` is the bill. `spent` plus `reserved` never exceeds the current budget.
+- Only a late win can take the bill plus `reserved` over the budget, or further over it. The excess is the `overrun`, which `spent` leaves out.
+- During an overrun, no money is available, and no bid is placed or restored. An opportunity that would otherwise be considered is passed as `out_of_budget`.
+- A new budget is taken exactly when it's no lower than the current one, or covers the bill and the open bids. The totals then go by it, and the curve is the one that a new pacer would have with it.
+- A change of budget leaves the bids, the clock, the threshold, the share and the other settings alone. A refused budget changes nothing, and nor does the same one. No other call changes the budget or the curve.
+
+**Wins and losses**
+- A bid's money stays reserved until a notice for it is accepted, and no notice is refused for being late. A loss frees all that its bid reserved.
+- A bid's first win at a price from 0 to its amount is charged, even after a loss, unless a 64-bit total would overflow. No other win is.
+- A won bid never changes again, and a lost one can only be won.
+- A repeated or refused notice changes nothing at all, and nor does a restored bid that's refused.
+
+**New bids**
+- An opportunity is *considered* if it's in the day, hasn't had a bid, and reaches the threshold. It gets a bid exactly when it's considered, and its bid is positive, meets the floor, and fits the rate and the curve.
+- The bid is exactly the least of the value's share, `max_bid`, `max_per_window` and the money available. The share is the one from before the offer.
+- An opportunity is passed as `below_floor` exactly when it's considered and money is available, but its bid would be 0 or under the floor. A floor of 0 or less is the same as none.
+- **The rate.** No new bid takes what the bids of any `window_ms` cost or reserve past `max_per_window`. Only a late win or a restored bid can.
+- **The curve.** No new bid takes the bill plus `reserved` past what the curve has due `lead_ms` later.
+
+**Pacing**
+- At every millisecond, the curve has due the budget's part for the traffic expected so far, or less than two units under it. What's due only falls if the budget is cut.
+- If the last slot expects traffic, the whole budget isn't due until the day ends. Bids can still use it up as much as `lead_ms` sooner.
 - The share is always from `least_share` to 10,000, and is always 10,000 in a campaign without shares.
-- A new bid is exactly the least of the value's share, `max_bid`, `max_per_window` and the money available, and is never below its floor. The share is the one from before the offer. A floor of 0 or less is the same as none.
-- An offer is passed as `below_floor` exactly when it's in the day, is new, reaches the threshold and finds money available, but its bid would be 0 or under the floor.
-- No offer takes the bill plus reserved past what the curve has due `lead_ms` later.
-- At every millisecond, the curve has due the expected traffic's share of the budget, or less than two units under it. What's due never falls, and if the last slot expects traffic, the whole budget isn't due until the day ends.
-- An opportunity gets a bid exactly when it's in the day, is new, reaches the threshold, and its bid is positive, meets the floor and fits those limits.
-- Only an offer moves the threshold or the share, each by at most a sixteenth and a unit, and only at a review. There are at most 180 reviews in any `lead_ms`.
-- A new pacer with the same starting budget and day accepts another's bids, accepted notices and changes of budget, in their order, whatever its other settings are. It then has the same budget, bids and totals.
-- Nothing overflows or panics, and a notice never allocates.
+- Only an offer moves the threshold or the share, each by at most a sixteenth and a unit. They only move at a *review*, and there are at most 180 of those in any `lead_ms`.
+
+**Restarts and crashes**
+- A new pacer with the same starting budget and day accepts another's bids, accepted notices and changes of budget, if they come in their order and before any offer. It then has the same budget, bids and totals, whatever its other settings are.
+- Nothing overflows or panics, though running out of memory aborts the process. A notice never allocates.
 
 No rule depends on a check of its own answer at run time.
 
 ### Where the proofs stop
-- They cover the Stet library, and assume that no call on a pacer overlaps one that edits it. Bidder's lock sees to that, and is only tested.
-- Time is what the server says it is. A bid is placed at the latest time that the pacer has taken in, which can be later than its own offer's.
+- They don't say that the budget gets spent. A threshold that stayed too high, or a share that stayed too low, would leave it unspent and keep every rule above.
+- They don't say that an overrun is small. It can be as large as all of the late wins together.
+- A win that's refused, such as one above its bid, isn't in the bill even if the exchange charges for it.
+- Time is what the server says it is. A bid is placed at the latest time that the pacer has taken in, which can be later than its own offer's. The rate and the curve go by that time.
 - A restored bid is held to the budget, but not to the rate, `max_bid`, the curve, a share or a floor.
-- The bill is what the accepted wins cost. A win that's refused, such as one above its bid, isn't counted even if the exchange bills it.
-- They're about one pacer's books, so the rate isn't kept across two days. Saving the journal and giving it back after a restart is the server's job.
-- They don't say that the threshold or the share is a good one. A threshold that stayed too high, or a share that stayed too low, would leave the budget unspent and keep every claim.
+- They're about one pacer, so the rate isn't kept across two days, and a restart puts the threshold and the share back to their starting values. Saving the journal and giving it back is the server's job.
+- They cover the Stet library, and assume that no call on a pacer overlaps one that edits it. Bidder's lock sees to that, and is only tested.
 
 ## What's only tested
 - How well the threshold steers. In simulated days with enough traffic and notices up to a minute late, spending stays within 0.5% of the budget from the curve at every hour, and makes up a three-hour outage. With up to half of the wins reported as losses five minutes before their notices, the bill stays within 1% of the budget from the curve. Bursts that fill up to a quarter of the windows, or bids that are too big for one, leave at most 1% unspent, where notices are prompt and the other traffic could spend the budget twice over. The pace that it aims for, its hurry at the end of the day and its estimate of what open bids will cost, late wins included, each have tests too.
