@@ -8,7 +8,7 @@ Tried, through Bidder on a release build:
 - Four threads that bid, repeated their notices and changed the budget, and then a restart. The books matched the bill.
 - 5 million bids at one instant, under seven patterns of auction ids. No offer with its notice took over 0.2 ms, and the offer that then emptied the window took under 8 ms.
 - Journals that were cut short, had an entry twice, or saved an entry and then threw. The demo with odd options.
-- About 200 simulated days, with ties, thin or intermittent traffic, very large values, floors, slow notices, outages, top-ups, cuts, and leads from 1 ms to more than the day.
+- Over 160 simulated days, with ties, thin or intermittent traffic, very large values, floors, slow notices, outages, top-ups, cuts, and leads from 1 ms to more than the day.
 
 ### Bugs
 In each, the day runs from 0 to 86,400,000 ms, `traffic` is {1}, `lead_ms` is 900,000, `starting_threshold` is 1, and there are no shares or floors. There's an offer at every `t` that's a multiple of 10 ms, with `t` as its id. Every bid wins at once, so none is ever open at an offer. An *ordinary* value is `1 + (t / 10 * 7919) % 10000`. On each input, simply bidding whenever the budget, the curve and the rate allow spends at least 99.7%.
