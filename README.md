@@ -130,7 +130,7 @@ These hold for any calls, with any numbers and at any share. The *bill* is the s
 - **The curve.** No new bid takes the bill plus `reserved` past what the curve has due `lead_ms` later.
 
 **Pacing**
-- At every millisecond, the curve has due the budget's part for the traffic expected so far, or less than two units under it. What's due only falls if the budget is cut.
+- At every millisecond, the curve has due the budget's part for the traffic expected so far, or less than two units under it. Under any one budget, what's due never falls.
 - If the last slot expects traffic, the whole budget isn't due until the day ends. Bids can still use it up as much as `lead_ms` sooner.
 - The share is always from `least_share` to 10,000, and is always 10,000 in a campaign without shares.
 - Only an offer moves the threshold or the share, each by at most a sixteenth and a unit. They only move at a *review*, and there are at most 180 of those in any `lead_ms`.
