@@ -12,13 +12,7 @@
 #include <random>
 #include <thread>
 
-#define EXPECT(condition) expect(condition, #condition, __LINE__)
-
-static void expect(bool is_true, const char *text, int line) {
-  if (is_true) return;
-  std::fprintf(stderr, "bidder_test.cpp:%d: failed: %s\n", line, text);
-  std::exit(1);
-}
+#include "expect.hpp"
 
 // One unit is due each millisecond.
 static pacer_Campaign flat_campaign() {
@@ -45,14 +39,6 @@ static pacer_Campaign roomy_campaign() {
   campaign.window_ms = 100;
   campaign.ends_at_ms = campaign.lead_ms = 1'000'000;
   return campaign;
-}
-
-static bool is_bid(pacer_Decision decision, int64_t amount) {
-  return decision.kind == pacer_Decision_bid && decision.bid.amount == amount;
-}
-
-static bool is_pass(pacer_Decision decision, pacer_Pass reason) {
-  return decision.kind == pacer_Decision_pass && decision.pass == reason;
 }
 
 static bool throws(const std::function<void()> &call) {
