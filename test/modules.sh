@@ -6,12 +6,18 @@ set -eu
 out=dist/modules
 stet build --lib c pacer.stet -o $out
 
-build() {
-  c++ -std=c++20 -Wall -Wextra -Werror -O2 -I$out "$@" $out/libpacer.a -pthread
+# Without -fno-gnu-unique, a plugin that's closed may never really be unloaded.
+compile="c++ -std=c++20 -Wall -Wextra -Werror -fno-gnu-unique -pthread"
+
+run_with() {
+  for name in library plugin; do
+    $compile -fPIC -shared -DNAME=$name hosts/cpp/test_module.cpp "$@" -o $out/$name.so
+  done
+  $compile hosts/cpp/modules_test.cpp $out/library.so "$@" -o $out/modules_test
+  $out/modules_test $out/plugin.so
 }
 
-for name in library plugin; do
-  build -fPIC -shared -DNAME=$name hosts/cpp/test_module.cpp -o $out/$name.so
+# These decide which of Bidder's functions each part has to itself, and which the loader merges.
+for options in -O2 "-O2 -rdynamic" "-O0 -fvisibility=hidden"; do
+  run_with $options -I$out $out/libpacer.a
 done
-build hosts/cpp/modules_test.cpp $out/library.so -o $out/modules_test
-$out/modules_test $out/plugin.so

@@ -3,6 +3,11 @@
 // Usage: modules_test PLUGIN
 #include <dlfcn.h>
 
+#include <atomic>
+#include <latch>
+#include <random>
+#include <thread>
+
 #include "expect.hpp"
 #include "test_module.hpp"
 
@@ -63,6 +68,76 @@ static void test_a_module_reports_the_servers_wins(const Module &other) {
   EXPECT(bidder.totals().spent == 500);
 }
 
+// Any module makes each call, and each restart. A Bidder that never leaves the server says what's right.
+static void test_the_answers_dont_depend_on_who_calls(const std::vector<Module> &modules) {
+  for (unsigned seed = 0; seed < 100; seed++) {
+    std::mt19937 rng(seed);
+    auto any_module = [&] { return modules[rng() % modules.size()]; };
+    pacer_Campaign campaign = small_campaign();
+    campaign.expected_bids = rng() % 3 * 100;
+
+    std::vector<JournalEntry> journal;
+    auto save = [&](const JournalEntry &entry) { journal.push_back(entry); };
+    for (int64_t now = 0; now < 100'000;) {
+      std::unique_ptr<Bidder> shared = any_module().make(campaign, save, journal);
+      Bidder own(campaign, nullptr, journal);
+      for (int call = 0; call < 250; call++, now += 100) {
+        uint64_t auction = rng() % 150;
+        int64_t money = rng() % 20;
+        if (unsigned kind = rng() % 10; kind < 5) {
+          pacer_Decision right = own.offer(auction, money, now);
+          pacer_Decision given = any_module().offer(*shared, auction, money, now);
+          EXPECT(right.kind == pacer_Decision_bid ? is_bid(given, right.bid.amount) : is_pass(given, right.pass));
+        } else if (kind < 8) {
+          EXPECT(any_module().record_win(*shared, auction, money) == own.record_win(auction, money));
+        } else if (kind < 9) {
+          EXPECT(any_module().record_loss(*shared, auction) == own.record_loss(auction));
+        } else {
+          EXPECT(any_module().set_budget(*shared, money * 100) == own.set_budget(money * 100));
+        }
+
+        pacer_Totals right = own.totals(), given = any_module().totals(*shared);
+        EXPECT(given.spent == right.spent && given.reserved == right.reserved);
+        EXPECT(given.available == right.available && given.overrun == right.overrun);
+      }
+      any_module().destroy(shared);
+    }
+  }
+}
+
+// Each module has a thread that offers every auction and reports every win.
+static void test_modules_bid_at_once(const std::vector<Module> &modules) {
+  pacer_Campaign campaign = small_campaign();
+  campaign.budget = campaign.max_per_window = 1'000'000;
+  Bidder bidder(campaign);
+
+  std::atomic<int> bids = 0, charges = 0;
+  std::latch start(modules.size());
+  std::vector<std::thread> threads;
+  for (const Module &caller : modules) {
+    threads.emplace_back([&, caller] {
+      start.arrive_and_wait();
+      for (uint64_t auction = 0; auction < 30'000; auction++) {
+        if (is_bid(caller.offer(bidder, auction, 5, 0), 5)) bids++;
+        if (caller.record_win(bidder, auction, 5) == pacer_Receipt_accepted) charges++;
+      }
+    });
+  }
+  for (std::thread &thread : threads) thread.join();
+
+  EXPECT(bids == 30'000 && charges == 30'000 && bidder.totals().spent == 150'000);
+}
+
+static void test_a_bidder_outlives_the_plugin_that_made_it(const char *plugin_path) {
+  std::vector<JournalEntry> history;
+  for (uint64_t auction = 1; auction <= 100; auction++) history.push_back({JournalEntry::Kind::bid, auction, 5});
+  std::unique_ptr<Bidder> bidder = Plugin(plugin_path).calls().make(small_campaign(), nullptr, history);
+  for (const JournalEntry &bid : history) EXPECT(bidder->record_win(bid.auction, 5) == pacer_Receipt_accepted);
+
+  bidder.reset();
+  EXPECT(!dlopen(plugin_path, RTLD_NOW | RTLD_NOLOAD));
+}
+
 int main(int argc, char **argv) {
   EXPECT(argc == 2);
   const char *plugin_path = argv[1];
@@ -71,5 +146,12 @@ int main(int argc, char **argv) {
   test_a_module_repeats_the_servers_offers_and_wins(Plugin(plugin_path).calls());
   test_a_module_reports_the_servers_wins(*library());
   test_a_module_reports_the_servers_wins(Plugin(plugin_path).calls());
+  {
+    Plugin plugin(plugin_path);
+    std::vector<Module> modules = {this_module, *library(), plugin.calls()};
+    test_the_answers_dont_depend_on_who_calls(modules);
+    test_modules_bid_at_once(modules);
+  }
+  test_a_bidder_outlives_the_plugin_that_made_it(plugin_path);
   std::puts("modules_test: passed");
 }
