@@ -5,7 +5,7 @@
 
 ## Rules that must always hold
 1. Money spent plus money reserved for unanswered bids never exceeds the current budget, to the unit. Only a late win, which is one after a reported loss, can cause an overrun, and no bid is placed while there is one.
-2. Every accepted win is charged exactly once, however often its notice arrives. So spent plus overrun is the bill, also after a restart.
+2. An auction gets at most one bid, and every accepted win is charged exactly once, however often its notice arrives and whichever part of the server calls the Bidder. So spent plus overrun is the bill, also after a restart.
 3. No new bid takes a window past the maximum spending rate, even while catching up after an outage. Late wins and restored bids count in full, and nothing but those two can overfill a window.
 4. The share stays between `least_share` and 10,000. No new bid exceeds that share of its opportunity's value or the campaign's cap, or is below its floor.
 5. The budget lasts the day: no new bid commits money further ahead of the traffic curve than the campaign allows, counting late wins and restored bids.
@@ -25,7 +25,7 @@
 - The value's share is the value times the share over 10,000, rounded down. The threshold is compared with the full value.
 - A bid is the least of the value's share, `max_bid`, `max_per_window` and the budget that's left. If that doesn't fit the curve or the current window, it's a pass and not a smaller bid.
 - A bid that would be 0 or under its floor is passed as `below_floor`, and is never raised to meet it. That reason comes after `out_of_budget` and before `ahead_of_curve`. The pass takes in the offer's time, and the auction may be offered again. A floor of 0 or less is no floor.
-- The server gives each auction a 64-bit id that's unique within the day. An auction gets at most one bid.
+- The server gives each auction a 64-bit id that's unique within the day.
 - An accepted win is final, late or not. The same notice is then `repeated`, and another price or a loss is `conflicting`.
 - A late win's price must be from 0 to its bid, and mustn't take spent, reserved and overrun together past the largest 64-bit total. Any other is a `bad_price`, and the bid stays lost.
 - The bill is the sum of the accepted wins' prices. `spent` is the lesser of the bill and the budget less `reserved`, and `overrun` is the rest.

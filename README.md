@@ -48,6 +48,7 @@ int main() {
 - **Use one pacer for each campaign and day,** and keep yesterday's until its last notices are in.
 - **Make `window_ms` and `lead_ms` several times the usual delay of a notice,** and the window's money many times `max_bid`. Unanswered bids count in full against both, so tight settings leave money unspent.
 - **Keep a journal if the server can restart,** since a new pacer starts with the whole budget. Bidder hands each change to a function of yours, which should save it before returning, and takes those entries back in its constructor. If your function throws, so does every later offer, notice and change of budget, until you make a new Bidder from what was saved.
+- **Any part of the process may call a Bidder,** including a shared library or a plugin that links libpacer.a for itself. Build them all with the same bidder.hpp and pacer.h. A plugin that makes a Bidder stays loaded until that Bidder is destroyed, even after `dlclose`. Before glibc 2.34, link with `-ldl`.
 - **Each bid takes about 50 bytes** until the pacer is freed, and a pass takes none. A bid and its notice together took under 0.5 µs in a run of 50 million. Set `expected_bids`, or an offer will pause whenever the table grows (270 ms at ten million bids). Running out of memory aborts the process.
 
 ## Change the budget
@@ -158,4 +159,4 @@ No rule depends on a check of its own answer at run time.
 - That a campaign without shares, floors or changes of budget steers exactly as it did before there were any. Three simulated days have to give the answers that were recorded then.
 - Which reason is given for a refused notice, or for a pass other than `below_floor` when there's no overrun.
 - That no offer allocates until there are more than `expected_bids` bids, and that none has to build the table's index. The times and sizes above were measured by hand.
-- The C++ code: what it journals, that it stops when the journal fails, which histories it refuses, and that every call takes the lock.
+- The C++ code: what it journals, that it stops when the journal fails, which histories it refuses, that every call takes the lock, and that a shared library or a plugin gets the same answers as the server.

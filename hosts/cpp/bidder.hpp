@@ -2,6 +2,8 @@
 // journal that a restart needs.
 #pragma once
 
+#include <dlfcn.h>
+
 #include <cstdint>
 #include <functional>
 #include <mutex>
@@ -35,7 +37,7 @@ class Bidder {
   // doesn't fit its day or its budget.
   explicit Bidder(const pacer_Campaign &campaign, Journal journal = nullptr,
                   const std::vector<JournalEntry> &history = {})
-      : pacer_(campaign), journal_(std::move(journal)) {
+      : pacer_(library_, campaign), journal_(std::move(journal)) {
     for (size_t i = 0; i < history.size(); i++) {
       if (!replay(history[i])) {
         throw std::invalid_argument("journal entry " + std::to_string(i) + " doesn't fit");
@@ -46,7 +48,7 @@ class Bidder {
   // A floor of 0 or less is no floor.
   pacer_Decision offer(uint64_t auction, int64_t value, int64_t now_ms, int64_t floor = 0) {
     std::unique_lock lock = lock_for_change();
-    pacer_Decision decision = pacer_Pacer_offer_with_floor(&pacer_.handle, auction, value, now_ms, floor);
+    pacer_Decision decision = library_.offer_with_floor(&pacer_.handle, auction, value, now_ms, floor);
     if (decision.kind == pacer_Decision_bid) {
       write({JournalEntry::Kind::bid, auction, decision.bid.amount, decision.bid.placed_at_ms});
     }
@@ -55,14 +57,14 @@ class Bidder {
 
   pacer_Receipt record_win(uint64_t auction, int64_t price) {
     std::unique_lock lock = lock_for_change();
-    pacer_Receipt receipt = pacer_Pacer_record_win(&pacer_.handle, auction, price);
+    pacer_Receipt receipt = library_.record_win(&pacer_.handle, auction, price);
     if (receipt == pacer_Receipt_accepted) write({JournalEntry::Kind::win, auction, price});
     return receipt;
   }
 
   pacer_Receipt record_loss(uint64_t auction) {
     std::unique_lock lock = lock_for_change();
-    pacer_Receipt receipt = pacer_Pacer_record_loss(&pacer_.handle, auction);
+    pacer_Receipt receipt = library_.record_loss(&pacer_.handle, auction);
     if (receipt == pacer_Receipt_accepted) write({JournalEntry::Kind::loss, auction});
     return receipt;
   }
@@ -71,37 +73,72 @@ class Bidder {
   // totals' `spent` plus `reserved`.
   [[nodiscard]] bool set_budget(int64_t budget) {
     std::unique_lock lock = lock_for_change();
-    bool is_taken = pacer_Pacer_set_budget(&pacer_.handle, budget);
+    bool is_taken = library_.set_budget(&pacer_.handle, budget);
     if (is_taken) write({JournalEntry::Kind::budget, 0, budget});
     return is_taken;
   }
 
   int64_t budget() const {
     std::lock_guard lock(mutex_);
-    return pacer_Pacer_current_budget(&pacer_.handle);
+    return library_.current_budget(&pacer_.handle);
   }
 
   pacer_Totals totals() const {
     std::lock_guard lock(mutex_);
-    return pacer_Pacer_totals(&pacer_.handle);
+    return library_.totals(&pacer_.handle);
   }
 
   int64_t threshold() const {
     std::lock_guard lock(mutex_);
-    return pacer_Pacer_current_threshold(&pacer_.handle);
+    return library_.current_threshold(&pacer_.handle);
   }
 
   // In ten-thousandths.
   int64_t share() const {
     std::lock_guard lock(mutex_);
-    return pacer_Pacer_current_share(&pacer_.handle);
+    return library_.current_share(&pacer_.handle);
   }
 
  private:
+  // Each part of the process that links the archive has its own copy of the library, with its own
+  // hash seed, so only the copy that made a pacer can find its bids. A direct call to pacer.h would
+  // reach the caller's copy. Make every call through these pointers.
+  class Library {
+   public:
+    // If this copy is in a plugin, that has to stay loaded. The server itself gives no handle.
+    Library() {
+      Dl_info module;
+      if (dladdr(reinterpret_cast<void *>(make), &module)) {
+        module_ = dlopen(module.dli_fname, RTLD_LAZY | RTLD_NOLOAD);
+        if (!module_) dlerror();  // Don't leave an error for the server to find.
+      }
+    }
+    Library(const Library &) = delete;
+    Library &operator=(const Library &) = delete;
+    ~Library() {
+      if (module_) dlclose(module_);
+    }
+
+    decltype(&pacer_Pacer_new) make = pacer_Pacer_new;
+    decltype(&pacer_drop_Pacer) drop = pacer_drop_Pacer;
+    decltype(&pacer_Pacer_offer_with_floor) offer_with_floor = pacer_Pacer_offer_with_floor;
+    decltype(&pacer_Pacer_record_win) record_win = pacer_Pacer_record_win;
+    decltype(&pacer_Pacer_record_loss) record_loss = pacer_Pacer_record_loss;
+    decltype(&pacer_Pacer_set_budget) set_budget = pacer_Pacer_set_budget;
+    decltype(&pacer_Pacer_restore_bid) restore_bid = pacer_Pacer_restore_bid;
+    decltype(&pacer_Pacer_totals) totals = pacer_Pacer_totals;
+    decltype(&pacer_Pacer_current_budget) current_budget = pacer_Pacer_current_budget;
+    decltype(&pacer_Pacer_current_threshold) current_threshold = pacer_Pacer_current_threshold;
+    decltype(&pacer_Pacer_current_share) current_share = pacer_Pacer_current_share;
+
+   private:
+    void *module_ = nullptr;
+  };
+
   // As a member of its own, this is freed even if Bidder's constructor throws.
   struct OwnedPacer {
-    explicit OwnedPacer(const pacer_Campaign &campaign) {
-      pacer_PacerOrBadCampaign made = pacer_Pacer_new(&campaign);
+    OwnedPacer(const Library &maker, const pacer_Campaign &campaign) : library(maker) {
+      pacer_PacerOrBadCampaign made = library.make(&campaign);
       if (made.kind == pacer_PacerOrBadCampaign_failed) {
         throw std::invalid_argument(describe(made.failed));
       }
@@ -109,8 +146,9 @@ class Bidder {
     }
     OwnedPacer(const OwnedPacer &) = delete;
     OwnedPacer &operator=(const OwnedPacer &) = delete;
-    ~OwnedPacer() { pacer_drop_Pacer(&handle); }
+    ~OwnedPacer() { library.drop(&handle); }
 
+    const Library &library;
     pacer_Pacer handle;
   };
 
@@ -132,13 +170,13 @@ class Bidder {
     pacer_Pacer *pacer = &pacer_.handle;
     switch (entry.kind) {
       case JournalEntry::Kind::bid:
-        return pacer_Pacer_restore_bid(pacer, entry.auction, entry.money, entry.placed_at_ms);
+        return library_.restore_bid(pacer, entry.auction, entry.money, entry.placed_at_ms);
       case JournalEntry::Kind::win:
-        return pacer_Pacer_record_win(pacer, entry.auction, entry.money) == pacer_Receipt_accepted;
+        return library_.record_win(pacer, entry.auction, entry.money) == pacer_Receipt_accepted;
       case JournalEntry::Kind::loss:
-        return pacer_Pacer_record_loss(pacer, entry.auction) == pacer_Receipt_accepted;
+        return library_.record_loss(pacer, entry.auction) == pacer_Receipt_accepted;
       case JournalEntry::Kind::budget:
-        return pacer_Pacer_set_budget(pacer, entry.money);
+        return library_.set_budget(pacer, entry.money);
     }
     return false;
   }
@@ -157,6 +195,7 @@ class Bidder {
   }
 
   mutable std::mutex mutex_;
+  Library library_;
   OwnedPacer pacer_;
   Journal journal_;
   bool is_journaled_ = true;
