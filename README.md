@@ -51,6 +51,11 @@ int main() {
 - **Any part of the process may call a Bidder,** including a shared library or a plugin that links libpacer.a for itself. Build them all with the same bidder.hpp and pacer.h. A plugin that makes a Bidder stays loaded until that Bidder is destroyed, even after `dlclose`. Before glibc 2.34, link with `-ldl`.
 - **Each bid takes about 50 bytes** until the pacer is freed, and a pass takes none. A bid and its notice together took under 0.5 µs in a run of 50 million. Set `expected_bids`, or an offer will pause whenever the table grows (270 ms at ten million bids). Running out of memory aborts the process.
 
+**A bare `pacer_Pacer` from the C interface only works with the copy of the library that made it.** If two parts of a process each link libpacer.a and share one, neither finds the other's bids, so an auction can get two bids and be charged twice. Share a Bidder instead, or have every part link one libpacer.so and not the archive:
+
+    stet release pacer.stet --lib c --shared -o dist/shared
+    c++ -std=c++20 -O2 -Idist/shared server.cpp -Ldist/shared -lpacer -Wl,-rpath,"$PWD/dist/shared" -pthread
+
 ## Change the budget
 Give a running pacer the new budget for the whole day, and not the difference. In C, the calls are `pacer_Pacer_set_budget` and `pacer_Pacer_current_budget`.
 

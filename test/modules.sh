@@ -21,3 +21,7 @@ run_with() {
 for options in -O2 "-O2 -rdynamic" "-O0 -fvisibility=hidden"; do
   run_with $options -I$out $out/libpacer.a
 done
+
+# This is README.md's way to share a bare handle.
+stet build --lib c --shared pacer.stet -o $out/shared
+run_with -O2 -DONE_COPY -I$out/shared -L$out/shared -lpacer -Wl,-rpath,"$PWD/$out/shared"

@@ -1,6 +1,7 @@
 // Tests a Bidder that a server shares with a shared library and a plugin.
 //
 // Usage: modules_test PLUGIN
+// Define ONE_COPY if they all link the same libpacer.so.
 #include <dlfcn.h>
 
 #include <atomic>
@@ -138,6 +139,20 @@ static void test_a_bidder_outlives_the_plugin_that_made_it(const char *plugin_pa
   EXPECT(!dlopen(plugin_path, RTLD_NOW | RTLD_NOLOAD));
 }
 
+#ifdef ONE_COPY
+static void test_a_bare_handle_is_shared(const Module &other) {
+  pacer_Campaign campaign = small_campaign();
+  pacer_Pacer pacer = pacer_Pacer_new(&campaign).ok;
+  for (uint64_t auction = 1; auction <= 100; auction++) {
+    EXPECT(is_bid(pacer_Pacer_offer(&pacer, auction, 5, 0), 5));
+    EXPECT(is_pass(other.bare_offer(&pacer, auction, 5, 0), pacer_Pass_already_entered));
+    EXPECT(other.bare_record_win(&pacer, auction, 5) == pacer_Receipt_accepted);
+    EXPECT(pacer_Pacer_record_win(&pacer, auction, 5) == pacer_Receipt_repeated);
+  }
+  pacer_drop_Pacer(&pacer);
+}
+#endif
+
 int main(int argc, char **argv) {
   EXPECT(argc == 2);
   const char *plugin_path = argv[1];
@@ -153,5 +168,9 @@ int main(int argc, char **argv) {
     test_modules_bid_at_once(modules);
   }
   test_a_bidder_outlives_the_plugin_that_made_it(plugin_path);
+#ifdef ONE_COPY
+  test_a_bare_handle_is_shared(*library());
+  test_a_bare_handle_is_shared(Plugin(plugin_path).calls());
+#endif
   std::puts("modules_test: passed");
 }

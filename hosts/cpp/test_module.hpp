@@ -13,6 +13,8 @@ struct Module {
   pacer_Receipt (*record_loss)(Bidder &, uint64_t auction);
   bool (*set_budget)(Bidder &, int64_t budget);
   pacer_Totals (*totals)(Bidder &);
+  decltype(&pacer_Pacer_offer) bare_offer;
+  decltype(&pacer_Pacer_record_win) bare_record_win;
 };
 
 // Each part compiles these calls for itself.
@@ -26,4 +28,6 @@ static const Module this_module = {
     [](Bidder &bidder, auto... arguments) { return bidder.record_loss(arguments...); },
     [](Bidder &bidder, auto... arguments) { return bidder.set_budget(arguments...); },
     [](Bidder &bidder) { return bidder.totals(); },
+    pacer_Pacer_offer,
+    pacer_Pacer_record_win,
 };
