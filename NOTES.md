@@ -1,7 +1,7 @@
 # Notes
 
 ## Open questions
-- What should a cut to less than `spent` plus `reserved` do? The ticket on budget changes only refuses a negative budget, but taking this one would break rule 1, since bids that are out can't be called back. So it's refused, and the campaign goes on under its old budget until the server sets one that fits. That includes a cut to 0 that's meant to stop a campaign, and any cut during an overrun. The other choices are to cut as far as possible, or to let a cut cause an overrun.
+None.
 
 ## Rules that must always hold
 1. Money spent plus money reserved for unanswered bids never exceeds the current budget, to the unit. Only a late win, which is one after a reported loss, can cause an overrun, and no bid is placed while there is one.
@@ -11,9 +11,9 @@
 5. The budget lasts the day: no new bid commits money further ahead of the traffic curve than the campaign allows, counting late wins and restored bids.
 6. The budget gets used: a worthwhile opportunity whose bid meets its floor and fits every limit gets that bid, and a lost bid's money comes back, once any overrun is paid off.
 7. These rules hold at any share, and a journal restores to the same totals under any shares.
-8. A campaign without shares, whose offers have no floors, gets exactly the answers that it did before there were either.
+8. A cut to less than `spent` plus `reserved` is refused, and the campaign goes on under its old budget. That includes a cut to 0 that's meant to stop it, and any cut during an overrun.
 9. A restart from the journal, with the settings that the day began with, comes back with the same budget and totals.
-10. A campaign whose budget is never changed gets exactly the answers that it did before it could be.
+10. No limit gives way to get the money spent: not the budget, the rate, the curve, the cap or a floor.
 
 ## Other rules
 - An unanswered bid stays reserved until the server reports its result.

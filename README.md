@@ -161,7 +161,7 @@ No rule depends on a check of its own answer at run time.
 - How well the share steers. On the demo's day, shares win at least 25% more value at second price and 50% more at first, within $10 of the curve at every hour. The budget still gets used after an outage, with four times the traffic, with bursts or slow notices, and when every bid starts under its floor. Which way a review moves the share is proved, given its judgment of whether bids outran the pace or spending is behind, but that judgment is only tested.
 - How well spending follows a new budget. On the demo's day, with shares or without, a change to $1,200 or $800 at noon is within $10 of the new curve from 14:00, and at least 99% of it is spent.
 - That passes for a floor don't raise the threshold.
-- That a campaign without shares, floors or changes of budget steers exactly as it did before there were any. Three simulated days have to give the answers that were recorded then.
+- That the steering doesn't change by accident. Three simulated days have to give their recorded answers.
 - Which reason is given for a refused notice, or for a pass other than `below_floor` when there's no overrun.
 - That no offer allocates until there are more than `expected_bids` bids, and that none has to build the table's index. The times and sizes above were measured by hand.
 - The C++ code: what it journals, that it stops when the journal fails, which histories it refuses, that every call takes the lock, and that a shared library or a plugin gets the same answers as the server.

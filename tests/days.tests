@@ -177,8 +177,8 @@ test "an outage that ends too late to be made up leaves money unspent" {
   expect report.busiest_window() <= campaign.max_per_window
 }
 
-// These hashes were recorded before there were shares or floors.
-test "a campaign without shares or floors gets exactly the answers that it always did" {
+// Record these anew when the steering is meant to change.
+test "three days get exactly the answers that were recorded" {
   (market, answers) = each(
     (Market {}, u64(15522860396218365795)),
     (Market { outage: (9 * hour, 12 * hour) }, u64(7218611713218229642)),
