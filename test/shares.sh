@@ -27,6 +27,19 @@ expect_budget_used() {
   expect "$bill >= 990 && $bill <= 1000"
 }
 
+# An ordinary day spends $999, and wins at least 99% of the value in the first argument.
+expect_ordinary() {
+  usual_value=$1
+  shift
+  day "$@"
+  expect "$bill >= 999 && $value >= $usual_value * 0.99"
+}
+
+expect_ordinary 1570.45
+expect_ordinary 1585.84 --no-outage
+expect_ordinary 1970.22 --no-outage --shares 7000 10000
+expect_ordinary 2114.12 --no-outage --shares 1000 10000
+
 # Runs a day without shares and then with them. They have to multiply its value by the first argument.
 expect_gain() {
   gain=$1
