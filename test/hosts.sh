@@ -15,6 +15,9 @@ cc -O2 -c dist/c/pacer_rt.c -o dist/pacer_rt.o
 compile bidder_test dist/pacer_rt.o
 dist/bidder_test
 
+compile spending_test
+dist/spending_test
+
 # A day of 50 million opportunities has to keep every rule, and spend 99.9% of the budget.
 compile demo
 dist/demo 50000 > dist/demo.txt

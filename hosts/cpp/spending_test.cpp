@@ -1,0 +1,72 @@
+// Runs days of millions of offers, in which the traffic and the limits have room for the budget.
+#include "expect.hpp"
+
+constexpr int64_t minute = 60'000, hour = 60 * minute, day = 24 * hour;
+
+static pacer_Campaign usual_campaign() {
+  static int64_t traffic[] = {1};
+  return {.budget = 1'000'000'000,
+          .max_bid = 20'000,
+          .max_per_window = 20'000'000,
+          .window_ms = 10 * minute,
+          .starts_at_ms = 0,
+          .ends_at_ms = day,
+          .traffic = {traffic, 1, 0},
+          .lead_ms = 15 * minute,
+          .starting_threshold = 1,
+          .expected_bids = 0,
+          .least_share = 0,
+          .starting_share = 0};
+}
+
+static int64_t ordinary_value(int64_t index) { return 1 + index * 7919 % 10'000; }
+
+// Every bid wins at once, at its amount.
+struct Market {
+  explicit Market(const pacer_Campaign &campaign) : bidder(campaign) {}
+
+  void offer(int64_t now, int64_t value) {
+    pacer_Decision decision = bidder.offer(now, value, now);
+    if (decision.kind != pacer_Decision_bid) return;
+    EXPECT(bidder.record_win(now, decision.bid.amount) == pacer_Receipt_accepted);
+  }
+
+  void offer_ordinary(int64_t from, int64_t until) {
+    for (int64_t now = from; now < until; now += 10) offer(now, ordinary_value(now / 10));
+  }
+
+  int64_t percent_spent() const { return bidder.totals().spent * 100 / bidder.budget(); }
+
+  Bidder bidder;
+};
+
+static pacer_Campaign office_hours(int64_t lead_ms) {
+  static int64_t traffic[24] = {0, 0, 0, 0, 0, 0, 0, 0, 0, 1, 1, 1, 1, 1, 1, 1, 1};
+  pacer_Campaign campaign = usual_campaign();
+  campaign.max_per_window = 200'000'000;
+  campaign.traffic = {traffic, 24, 0};
+  campaign.lead_ms = lead_ms;
+  return campaign;
+}
+
+static void test_a_top_up_is_spent_by_closing_time(int64_t lead_ms, int64_t time, int64_t budget) {
+  Market market(office_hours(lead_ms));
+  market.offer_ordinary(9 * hour, time);
+  EXPECT(market.bidder.set_budget(budget));
+  market.offer_ordinary(time, 17 * hour);
+  EXPECT(market.percent_spent() >= 99);
+}
+
+static void test_an_outage_is_made_up_by_closing_time() {
+  Market market(office_hours(hour));
+  market.offer_ordinary(9 * hour, 14 * hour);
+  market.offer_ordinary(16 * hour, 17 * hour);
+  EXPECT(market.percent_spent() >= 99);
+}
+
+int main() {
+  test_a_top_up_is_spent_by_closing_time(15 * minute, 16 * hour + 45 * minute, 1'200'000'000);
+  test_a_top_up_is_spent_by_closing_time(hour, 16 * hour, 2'000'000'000);
+  test_an_outage_is_made_up_by_closing_time();
+  std::puts("spending_test: passed");
+}
