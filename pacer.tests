@@ -36,6 +36,12 @@ test "catching up after an outage stays under the maximum rate" {
   expect pacer.offer(4, 50, 1810) is :bid(_)
 }
 
+test "a slot that expects no traffic doesn't forbid bids" {
+  var pacer = Pacer.new(Campaign { ..flat, traffic: [1, 0, 1, 0] })
+  now = each(1300, 1800)
+  expect pacer.offer(1, 30, now) == bid(30, now)
+}
+
 test "a bid is cut to what a whole window allows, and to what's left of the budget" {
   var pacer = Pacer.new(Campaign { ..flat, budget: 70, max_per_window: 40 })
   expect pacer.offer(1, 99, 1900) == bid(40, 1900)
