@@ -33,6 +33,7 @@ None.
 - The pacer believes a jump in the time. A time that's earlier than one already seen counts as the later one.
 - An offer outside the day, or for an auction that has had a bid, is passed, and its time is ignored. Notices are accepted at any time.
 - A slot with a weight of 0 adds no money, but doesn't forbid bids.
+- The pacer aims to use the budget by the time that the expected traffic ends. Whatever is left or added after that is spent as fast as the threshold can fall and the limits allow.
 - Money that an outage left unspent is made up at somewhat under the maximum rate, since open bids hold part of each window and the threshold rises whenever one fills. What isn't made up before the day ends stays unspent.
 - The threshold moves by about a sixteenth, at most 180 times in each `lead_ms`, and only on an offer. It rises if a limit turned a bid away, or if bids outran the pace while the share was at its least. Otherwise it falls if spending is behind and an opportunity was below it. For this, an unanswered bid counts for what recent bids have cost on average, late wins included, and never for more than its amount.
 - The share moves only at the threshold's reviews, after the offer's own decision, and by at most a sixteenth and a unit. It falls if bids outran the pace, and a limit alone never lowers it. Otherwise it rises if spending is behind, even while a limit is turning bids away, unless it's at its least and the threshold falls instead. Its step is about a sixty-fourth while bids are from four fifths of the pace to twice it.

@@ -209,11 +209,12 @@ fn Threshold.pace(self, ledger: Ledger, curve: Curve, lead: Milliseconds) -> (Pa
   due = curve.due_by(ledger.clock)
   shortfall = F64(due - ledger.billed) - F64(ledger.reserved) * cost_per_unit
 
-  // The right pace is the curve's, plus enough to close the gap within the lead or the day.
-  elapsed = ledger.clock - @period.started_at
-  time_to_close = max(min(lead, curve.ends_at - ledger.clock), elapsed)
-  wanted =
-    F64(due - curve.due_by(@period.started_at)) + shortfall * F64(elapsed) / F64(time_to_close)
+  // The right pace is the curve's, plus enough to close the gap within the lead, or within the
+  // traffic that's still expected. That can run out long before the day does.
+  came_due = due - curve.due_by(@period.started_at)
+  part_to_close =
+    max(fraction(ledger.clock - @period.started_at, lead), fraction(came_due, curve.budget() - due))
+  wanted = F64(came_due) + shortfall * part_to_close
 
   // The share is quicker to rise than to fall, since the limits stop it from spending too much, and
   // nothing else stops it from spending too little.
@@ -221,4 +222,9 @@ fn Threshold.pace(self, ledger: Ledger, curve: Curve, lead: Milliseconds) -> (Pa
   step: Step = if wanted * 0.8 <= cost <= wanted * 2.0 { :small } else { :large }
   if @period.placed > 0.0 and cost > wanted { return (:too_fast, step) }
   (if shortfall > 0.0 { :behind } else { :neither }, step)
+}
+
+// Returns at most 1, which is also the answer if nothing is left of the whole.
+fn fraction(part: Int, whole: Int) -> F64 {
+  if part >= whole { 1.0 } else { F64(part) / F64(whole) }
 }

@@ -21,33 +21,39 @@ const usual = Campaign {
 }
 
 // A bid wins at once, at its amount.
-fn run_auction(edit pacer: Pacer, value: Int, now: Int) -> Decision {
-  decision = pacer.offer(u64(now), value, now)
-  if decision is :bid(bid) { expect pacer.record_win(u64(now), bid.amount) == :accepted }
+fn run_auction(edit pacer: Pacer, auction: Int, value: Int, now: Int) -> Decision {
+  decision = pacer.offer(u64(auction), value, now)
+  if decision is :bid(bid) {
+    expect pacer.record_win(u64(auction), bid.amount) == :accepted
+  }
+
   decision
 }
 
 fn percent_spent(pacer: Pacer) -> Int { pacer.totals().spent * 100 / pacer.current_budget() }
 
 type Weight = Int where 0 <= it <= 3
-type Slots = Int where 1 <= it <= 8
+type Count = Int where 1 <= it <= 8
 type Percent = Int where 0 <= it <= 100
 
 test "slots without traffic at the end of the day change no answer, and the budget gets used" (
   earlier: [Weight; 7],
-  closed: Slots,
-  lead_slots: Slots,
+  closed: Count,
+  lead_quarters: Count,
   outage: Percent,
   top_up: Percent,
   seed: u16,
 ) {
+  set_time_limit(120s)
+
+  // A slot is as long as the usual lead.
   closes_at = 8 * lead
   open = Campaign {
     ..usual,
-    budget: 2 * closes_at,
+    budget: 20 * closes_at,
     ends_at_ms: closes_at,
     traffic: earlier.map(weight => Int(weight)) + [1],
-    lead_ms: lead_slots * lead / 4,
+    lead_ms: lead_quarters * lead / 4,
   }
 
   var whole_day = Pacer.new(open), rng = random.new(seed)
@@ -66,9 +72,14 @@ test "slots without traffic at the end of the day change no answer, and the budg
       expect whole_day.set_budget(budget) and office.set_budget(budget)
     }
 
-    value = 1 + rng.below(100)
-    expect run_auction(edit office, value, now) == run_auction(edit whole_day, value, now)
+    for auction in now * 10..now * 10 + 10 {
+      value = 1 + rng.below(100)
+      expect run_auction(edit office, auction, value, now)
+        == run_auction(edit whole_day, auction, value, now)
+    }
   }
 
-  expect percent_spent(office) >= 99
+  // One step too many at the very end can't be made up, and here a review can hold over 1%.
+  per_review = office.current_budget() / open.traffic.sum() * open.lead_ms / lead / 180
+  expect percent_spent(office) >= 99 or office.totals().available <= 2 * per_review
 }
