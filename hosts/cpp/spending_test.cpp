@@ -64,9 +64,24 @@ static void test_an_outage_is_made_up_by_closing_time() {
   EXPECT(market.percent_spent() >= 99);
 }
 
+static void test_a_flat_price_under_a_short_window(int64_t rate, bool has_outage) {
+  pacer_Campaign campaign = usual_campaign();
+  campaign.budget = 864'000'000;
+  campaign.max_bid = campaign.window_ms = 1000;
+  campaign.max_per_window = rate;
+  Market market(campaign);
+  for (int64_t now = 0; now < day; now += 10) {
+    if (!has_outage || now < 9 * hour || now >= 18 * hour) market.offer(now, 1000);
+  }
+  EXPECT(market.percent_spent() >= 99);
+}
+
 int main() {
   test_a_top_up_is_spent_by_closing_time(15 * minute, 16 * hour + 45 * minute, 1'200'000'000);
   test_a_top_up_is_spent_by_closing_time(hour, 16 * hour, 2'000'000'000);
   test_an_outage_is_made_up_by_closing_time();
+  test_a_flat_price_under_a_short_window(15'000, /*has_outage=*/false);
+  test_a_flat_price_under_a_short_window(12'000, /*has_outage=*/false);
+  test_a_flat_price_under_a_short_window(30'000, /*has_outage=*/true);
   std::puts("spending_test: passed");
 }
