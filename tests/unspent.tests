@@ -83,3 +83,40 @@ test "slots without traffic at the end of the day change no answer, and the budg
   per_review = office.current_budget() / open.traffic.sum() * open.lead_ms / lead / 180
   expect percent_spent(office) >= 99 or office.totals().available <= 2 * per_review
 }
+
+type Value = Int where 100 <= it <= 1_000_000
+type Window = Int where 1 <= it <= 10
+type Burst = Int where 0 <= it <= 30
+type Headroom = Int where 20 <= it <= 200
+
+// Offers have one of two values, which may be the same, and every bid is at the cap. They come at
+// four times the curve's pace, besides a burst in every fourth window. The rate is `headroom`
+// percent above that pace.
+test "the budget gets used under a short window, however many opportunities are worth the same" (
+  values: (Value, Value),
+  first_percent: Percent,
+  burst: Burst,
+  window: Window,
+  headroom: Headroom,
+  seed: u16,
+) {
+  set_time_limit(120s)
+
+  var rng = random.new(seed), auction = 0
+  var pacer = Pacer.new(Campaign {
+    ..usual,
+    max_bid: 10,
+    max_per_window: 10 * (window * (100 + headroom)).ceil_div(100),
+    window_ms: window,
+  })
+
+  for now in 0..day {
+    for i in 0..4 + if now % (4 * window) == 0 { burst } else { 0 } {
+      auction += 1
+      value = if i >= 4 or rng.below(100) < first_percent { values.0 } else { values.1 }
+      _ = run_auction(edit pacer, auction, value, now)
+    }
+  }
+
+  expect percent_spent(pacer) >= 99
+}
