@@ -160,6 +160,7 @@ No rule depends on a check of its own answer at run time.
 - How well the threshold steers. In simulated days with enough traffic and notices up to a minute late, spending stays within 0.5% of the budget from the curve at every hour, and makes up a three-hour outage. With up to half of the wins reported as losses five minutes before their notices, the bill stays within 1% of the budget from the curve. Bursts that fill up to a quarter of the windows, or bids that are too big for one, leave at most 1% unspent, where notices are prompt and the other traffic could spend the budget twice over. The pace that it aims for, its hurry at the end of the day and its estimate of what open bids will cost, late wins included, each have tests too.
 - How well the share steers. On the demo's day, shares win at least 25% more value at second price and 50% more at first, within $10 of the curve at every hour. The budget still gets used after an outage, with four times the traffic, with bursts or slow notices, and when every bid starts under its floor. Which way a review moves the share is proved, given its judgment of whether bids outran the pace or spending is behind, but that judgment is only tested.
 - How well spending follows a new budget. On the demo's day, with shares or without, a change to $1,200 or $800 at noon is within $10 of the new curve from 14:00, and at least 99% of it is spent.
+- That a flat price, or a mix of two values, spends at least 99% under a window that's no longer than the time between reviews, with a rate of 1.2 times the curve's pace or more.
 - That a day whose `traffic` ends in zeros answers just as one that ends at closing time. Office hours with an outage or a top-up near closing time spend at least 99%.
 - That passes for a floor don't raise the threshold.
 - That the steering doesn't change by accident. Three simulated days have to give their recorded answers.

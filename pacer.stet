@@ -323,7 +323,7 @@ export fn Pacer.offer_with_floor(
     :pass(_) => :limited
   }
 
-  @threshold.note_opportunity(outcome, @ledger)
+  @threshold.note_opportunity(value, outcome, @ledger, @lead)
   @threshold.review(edit @share, @ledger, @curve, @lead)
   decision
 }

@@ -14,6 +14,9 @@ const reviews_per_lead = 180
 // A review moves the threshold by about this fraction of itself.
 const step_divisor = 16
 
+// The part of its bids that a period may give up, in order to fill its windows with better ones.
+const max_forgone = 1.0 / 16.0
+
 // The cost estimate follows about the last thousand answers.
 const answer_decay = 0.999
 
@@ -31,7 +34,19 @@ type Move = raise | hold | lower
 type Pace = too_fast | behind | neither
 
 // A part of a period that's one window long, or shorter if the review comes first.
-data Stretch { started_at: Milliseconds, too_low: F64 = 0.0, was_full: Bool = false }
+data Stretch {
+  started_at: Milliseconds,
+  too_low: F64 = 0.0,
+  // The bids that were placed, but that a threshold one step higher would have passed.
+  marginal: F64 = 0.0,
+  // The bids that the rate turned away, and that the higher threshold would still have wanted.
+  crowded_out: F64 = 0.0,
+}
+
+fn Stretch.was_full(self) -> Bool { @crowded_out > 0.0 }
+
+// Returns how much less the higher threshold would have bid.
+fn Stretch.forgone(self) -> F64 { max(@marginal - @crowded_out, 0.0) }
 
 // What has happened since the last review that had more to go on than passes for a floor.
 data Period {
@@ -44,15 +59,23 @@ data Period {
   // A window's money for each stretch that was full, and what was too low in those that weren't.
   crowded: F64 = 0.0,
   spare: F64 = 0.0,
+  // The total for the stretches before the current one.
+  forgone: F64 = 0.0,
 }
 
 fn Period.new(now: Milliseconds) -> Period {
   Period { started_at: now, stretch: Stretch { started_at: now } }
 }
 
+fn Period.was_held_back(self) -> Bool { @had_limited or (@was_crowded() and @had_enough_better()) }
+
 // A burst can fill one window while the others stand empty. Being choosier gives up what those
 // could buy, and only spends the full one's money better, which is taken to be worth half of it.
-fn Period.was_held_back(self) -> Bool { @had_limited or @crowded / 2.0 > @spare }
+fn Period.was_crowded(self) -> Bool { @crowded / 2.0 > @spare }
+
+// Where many opportunities are worth the same, one step passes them all. Unless better ones take
+// nearly all of their place, that leaves windows idle, and their money can't be made up later.
+fn Period.had_enough_better(self) -> Bool { @forgone + @stretch.forgone() <= @placed * max_forgone }
 
 pub type Threshold {
   pub readonly value: Money,
@@ -69,9 +92,24 @@ pub fn Threshold.new(value: Money, now: Milliseconds) -> Threshold {
   Threshold { value, reviewed_at: now, period: Period(now) }
 }
 
-pub fn Threshold.note_opportunity(edit self, outcome: Outcome, ledger: Ledger) {
+fn Threshold.step(self) -> Money { @value / step_divisor + 1 }
+
+// Whether a step up would pass this value, and so waste its part of the rate. A long window has
+// nothing to waste, since it keeps its room until the threshold is down again.
+fn Threshold.is_marginal(self, value: Money, window: Milliseconds, lead: Milliseconds) -> Bool {
+  window <= lead / 10 and value - @value < @step()
+}
+
+pub fn Threshold.note_opportunity(
+  edit self,
+  value: Money,
+  outcome: Outcome,
+  ledger: Ledger,
+  lead: Milliseconds,
+) {
   if ledger.clock - @period.stretch.started_at >= ledger.window {
-    if not @period.stretch.was_full { @period.spare += @period.stretch.too_low }
+    if not @period.stretch.was_full() { @period.spare += @period.stretch.too_low }
+    @period.forgone += @period.stretch.forgone()
     @period.stretch = Stretch { started_at: ledger.clock }
   }
 
@@ -85,11 +123,16 @@ pub fn Threshold.note_opportunity(edit self, outcome: Outcome, ledger: Ledger) {
     :limited => @period.had_limited = true
     // A bid that's more than all of the window's bids together wasn't crowded out by them.
     :at_max_rate(amount) if amount > ledger.max_per_window - ledger.rate_room() => {}
-    :at_max_rate(_) => {
-      if not @period.stretch.was_full { @period.crowded += F64(ledger.max_per_window) }
-      @period.stretch.was_full = true
+    // Nor would a higher threshold make room for one that it passes too.
+    :at_max_rate(_) if @is_marginal(value, ledger.window, lead) => {}
+    :at_max_rate(amount) => {
+      if not @period.stretch.was_full() { @period.crowded += F64(ledger.max_per_window) }
+      @period.stretch.crowded_out += F64(amount)
     }
-    :placed(amount) => @period.placed += F64(amount)
+    :placed(amount) => {
+      @period.placed += F64(amount)
+      if @is_marginal(value, ledger.window, lead) { @period.stretch.marginal += F64(amount) }
+    }
   }
 }
 
@@ -161,11 +204,10 @@ pub inline fn Threshold.review(
   (threshold_move, share_move) =
     next_moves(pace, @period.was_held_back(), @period.had_too_low, share.is_at_least())
 
-  step = @value / step_divisor + 1
   @value = match threshold_move {
-    :raise => @value + min(step, Int.max_value() - @value)
+    :raise => @value + min(@step(), Int.max_value() - @value)
     :hold => @value
-    :lower => max(@value - step, 1)
+    :lower => max(@value - @step(), 1)
   }
 
   match share_move {

@@ -7,11 +7,11 @@ const held = 32
 const raised = 35
 
 // Notes an opportunity, where the rate allows 100 in each 10 ms, and the window holds 60.
-fn Threshold.note(edit self, outcome: Outcome, now: Milliseconds = 0) {
+fn Threshold.note(edit self, outcome: Outcome, now: Milliseconds = 0, value: Money = raised) {
   var ledger = Ledger.new(day, 100, 10)
   ledger.advance(now)
   ledger.reserve(1, 60)
-  @note_opportunity(outcome, ledger)
+  @note_opportunity(value, outcome, ledger, usual_lead)
 }
 
 // A threshold that passed an opportunity and placed bids in the 200 ms before `now`.
@@ -154,6 +154,21 @@ test "a bid that's more than the window holds doesn't make it count as full" {
   threshold.note(:too_low(1), 500_000)
   threshold.note(:at_max_rate(amount), 500_000)
   expect threshold.review_at(500_101, behind: 9000) == value
+}
+
+test "a full window only raises the threshold for an opportunity that would still reach it" {
+  (value, after) = each((raised, raised), (raised - 1, held))
+  var threshold = Threshold.new(held, 500_000)
+  threshold.note(:at_max_rate(60), 500_000, value)
+  expect threshold.review_at(500_101, behind: 9000) == after
+}
+
+test "better bids have to take the place of all but a sixteenth, in the same window" {
+  (better, wait, after) = each((45, 0, raised), (44, 0, held), (60, 10, held))
+  var threshold = Threshold.new(held, 500_000)
+  threshold.note(:placed(48), 500_000, value: held)
+  threshold.note(:at_max_rate(better), 500_000 + wait)
+  expect threshold.review_at(500_101, behind: 9000) == after
 }
 
 // Returns the threshold and the share after a review of these, where the least share is 3000.
