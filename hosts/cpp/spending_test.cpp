@@ -27,6 +27,8 @@ struct Market {
 
   void offer(int64_t now, int64_t value) {
     pacer_Decision decision = bidder.offer(now, value, now);
+    offers++;
+    too_low += is_pass(decision, pacer_Pass_low_value);
     if (decision.kind != pacer_Decision_bid) return;
     EXPECT(bidder.record_win(now, decision.bid.amount) == pacer_Receipt_accepted);
   }
@@ -38,6 +40,7 @@ struct Market {
   int64_t percent_spent() const { return bidder.totals().spent * 100 / bidder.budget(); }
 
   Bidder bidder;
+  int64_t offers = 0, too_low = 0;
 };
 
 static pacer_Campaign office_hours(int64_t lead_ms) {
@@ -76,6 +79,22 @@ static void test_a_flat_price_under_a_short_window(int64_t rate, bool has_outage
   EXPECT(market.percent_spent() >= 99);
 }
 
+static void test_offers_in_one_minute_of_every_ten() {
+  Market market(usual_campaign());
+  for (int64_t start = 0; start < day; start += 10 * minute) {
+    if (start == 12 * hour) EXPECT(market.percent_spent() >= 48);
+    market.offer_ordinary(start, start + minute);
+  }
+  EXPECT(market.percent_spent() >= 98);
+  EXPECT(market.too_low * 2 >= market.offers);
+}
+
+static void test_offers_in_one_minute_of_every_twenty() {
+  Market market(usual_campaign());
+  for (int64_t start = 0; start < day; start += 20 * minute) market.offer_ordinary(start, start + minute);
+  EXPECT(market.percent_spent() >= 97);
+}
+
 int main() {
   test_a_top_up_is_spent_by_closing_time(15 * minute, 16 * hour + 45 * minute, 1'200'000'000);
   test_a_top_up_is_spent_by_closing_time(hour, 16 * hour, 2'000'000'000);
@@ -83,5 +102,7 @@ int main() {
   test_a_flat_price_under_a_short_window(15'000, /*has_outage=*/false);
   test_a_flat_price_under_a_short_window(12'000, /*has_outage=*/false);
   test_a_flat_price_under_a_short_window(30'000, /*has_outage=*/true);
+  test_offers_in_one_minute_of_every_ten();
+  test_offers_in_one_minute_of_every_twenty();
   std::puts("spending_test: passed");
 }
