@@ -120,3 +120,31 @@ test "the budget gets used under a short window, however many opportunities are 
 
   expect percent_spent(pacer) >= 99
 }
+
+// In a real day, these are 30 seconds to 5 minutes, and up to 20 minutes.
+type Spell = Int where 60 <= it <= 600
+type Silence = Int where 0 <= it <= 2400
+
+// The spells have all of the day's offers, which could spend the budget five times over.
+test "each spell of traffic brings spending back near the curve, with the better opportunities" (
+  spell: Spell,
+  silence: Silence,
+  has_shares: Bool,
+  seed: u16,
+) {
+  share = if has_shares { 7000 } else { 0 }
+  var pacer = Pacer.new(Campaign { ..usual, least_share: share, starting_share: share })
+  var rng = random.new(seed), too_low = 0
+  cycle = spell + silence
+  for start in 0..day by cycle {
+    for i in 0..cycle {
+      decision = run_auction(edit pacer, start + i, 1 + rng.below(100), start + i * spell / cycle)
+      if decision is :pass(:low_value) { too_low += 1 }
+    }
+
+    end = start + spell
+    if end <= day { expect pacer.totals().spent >= 10 * (end - lead * 3 / 2) }
+  }
+
+  expect percent_spent(pacer) >= 97 and too_low * 2 >= day
+}
