@@ -36,6 +36,7 @@ None.
 - The pacer aims to use the budget by the time that the expected traffic ends. Whatever is left or added after that is spent as fast as the threshold can fall and the limits allow.
 - Money that an outage left unspent is made up at somewhat under the maximum rate, since open bids hold part of each window and the threshold can rise when one fills. What isn't made up before the day ends stays unspent.
 - The threshold moves by about a sixteenth, at most 180 times in each `lead_ms`, and only on an offer. It rises if a limit turned a bid away, or if bids outran the pace while the share was at its least. Otherwise it falls if spending is behind and an opportunity was below it. For this, an unanswered bid counts for what recent bids have cost on average, late wins included, and never for more than its amount.
+- Bids never count as outrunning the pace while the bill and the open bids together are further behind the curve than the money that comes due in the next `lead_ms`. That holds alike after a silence, an outage or a top-up.
 - The share moves only at the threshold's reviews, after the offer's own decision, and by at most a sixteenth and a unit. It falls if bids outran the pace, and a limit alone never lowers it. Otherwise it rises if spending is behind, even while a limit is turning bids away, unless it's at its least and the threshold falls instead. Its step is about a sixty-fourth while bids are from four fifths of the pace to twice it.
 - A `below_floor` pass is never a reason for the threshold to rise, and doesn't shorten the time that the next bids' pace is measured over. Time without offers is no reason for the threshold or the share to move.
 - A burst that fills some of a review's windows isn't a reason for the threshold to rise, if half as much money was passed as too low in the other windows. Nor is a bid that the rate turns away for being more than all of its window's bids together.

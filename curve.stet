@@ -85,6 +85,11 @@ pub fn Curve.due_by(self, time: Int) -> Money {
   @marks[slot] + Int(position % day * (@marks[slot + 1] - @marks[slot]) / day)
 }
 
+// Returns what's due `wait` after `time`, even where their sum would overflow.
+pub fn Curve.due_after(self, time: Milliseconds, wait: Milliseconds) -> Money {
+  @due_by(time + min(wait, @ends_at - time))
+}
+
 // The traffic that's expected by `time`, where a whole slot counts for its weight times the length
 // of the day. This comes from the settings alone, so that claims can judge a Curve by it.
 pub spec fn traffic_by(traffic: [Int], starts_at: Int, ends_at: Int, time: Int) -> Int {

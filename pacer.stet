@@ -26,7 +26,7 @@ pub data Campaign {
   // The expected traffic in each of the day's equal slots, on any scale.
   traffic: List<Int>,
   // How far ahead of the curve money may be committed. It's also about how long the pacer takes to
-  // get back on the curve.
+  // get back on the curve, and how far behind it may be before it catches up as fast as it can.
   lead_ms: Int,
   // The least value that's worth a bid at first. Without a good guess, use 1.
   starting_threshold: Int,
@@ -349,7 +349,7 @@ fn Pacer.limit_on(self, amount: Money, floor: Int) -> Pass? {
   if @ledger.available() == 0 { return :out_of_budget }
   if amount == 0 or amount < floor { return :below_floor }
 
-  allowed = @curve.due_by(@ledger.clock + min(@lead, @curve.ends_at - @ledger.clock))
+  allowed = @curve.due_after(@ledger.clock, @lead)
   if amount > allowed - @ledger.billed - @ledger.reserved { return :ahead_of_curve }
   if amount > @ledger.rate_room() { :at_max_rate } else { none }
 }

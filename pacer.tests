@@ -141,6 +141,7 @@ test "the threshold rises when the curve or the budget turns an opportunity away
 test "a bid that's too fast at midday is wanted when the day is about to end" {
   (now, threshold) = each((1500, 31), (1990, 29))
   var pacer = Pacer.new(choosy)
+  expect pacer.restore_bid(3, now - 1000 - 100, 1000)  // This is 100 short of what will be due.
   _ = pacer.offer(1, 1, now - 1)
   expect pacer.current_threshold() == 29
   _ = pacer.offer(2, 50, now)

@@ -198,6 +198,13 @@ pub inline fn Threshold.review(
         and (@value < before.value or @value == 1))
   }
 
+  // Only a limit holds back a campaign that's further behind than its coming lead is worth.
+  spec due = curve.due_by(ledger.clock)
+  claim if due - ledger.billed - ledger.reserved
+      > curve.due_by(min(ledger.clock + lead, curve.ends_at)) - due {
+    share.value >= old share.value and (@value <= before.value or before.period.was_held_back())
+  }
+
   if ledger.clock - @reviewed_at <= lead / reviews_per_lead { return }
 
   (pace, share_step) = @pace(ledger, curve, lead)
@@ -262,7 +269,12 @@ fn Threshold.pace(self, ledger: Ledger, curve: Curve, lead: Milliseconds) -> (Pa
   // nothing else stops it from spending too little.
   cost = @period.placed * cost_per_unit
   step: Step = if wanted * 0.8 <= cost <= wanted * 2.0 { :small } else { :large }
-  if @period.placed > 0.0 and cost > wanted { return (:too_fast, step) }
+
+  // That pace counts on offers coming all the time, and a spell of them has to pay for a silence
+  // too. So no pace is too fast while the gap is more than the coming lead's own money. Open bids
+  // count in full here, since in a quiet hour the estimate's error alone can be that large.
+  is_far_behind = due - ledger.billed - ledger.reserved > curve.due_after(ledger.clock, lead) - due
+  if @period.placed > 0.0 and cost > wanted and not is_far_behind { return (:too_fast, step) }
   (if shortfall > 0.0 { :behind } else { :neither }, step)
 }
 

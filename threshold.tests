@@ -55,16 +55,23 @@ fn Threshold.review_with_share(
 
 // The curve's own pace is 200 in each of these. The rest is the period's share of the gap.
 test "the right pace closes a gap within the lead, or by the end of the day if that's sooner" {
-  (now, pace) = each(
-    (500_000, 200 + 100),   // The lead is 90 periods.
-    (991_000, 200 + 200),   // The day has 45 left.
-    (999_000, 200 + 1800),  // It has 5.
-    (999_950, 200 + 9000),  // It has less than one, which still only asks for the gap.
+  (now, behind, pace) = each(
+    (500_000, 9000, 200 + 100),  // The lead is 90 periods.
+    (991_000, 9000, 200 + 200),  // The day has 45 left.
+    (999_000, 900, 200 + 180),   // It has 5.
+    (999_950, 40, 200 + 40),     // It has less than one, which still only asks for the gap.
   )
 
   var on_pace = after_placing(pace, now), too_fast = after_placing(pace + 1, now)
-  expect on_pace.review_at(now, behind: 9000) == lowered
-  expect too_fast.review_at(now, behind: 9000) == raised
+  expect on_pace.review_at(now, behind) == lowered
+  expect too_fast.review_at(now, behind) == raised
+}
+
+test "no pace is too fast while the gap is more than comes due in the next lead" {
+  (now, coming) = each((500_000, usual_lead), (999_000, 1000))
+  (open, value) = each((0, lowered), (1, raised))
+  var threshold = after_placing(100_000, now)
+  expect threshold.review_at(now, behind: coming + 1, reserved: open) == value
 }
 
 test "the right pace is slower than the curve's while spending is ahead" {

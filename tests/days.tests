@@ -181,7 +181,7 @@ test "an outage that ends too late to be made up leaves money unspent" {
 test "three days get exactly the answers that were recorded" {
   (market, answers) = each(
     (Market {}, u64(15522860396218365795)),
-    (Market { outage: (9 * hour, 12 * hour) }, u64(7218611713218229642)),
+    (Market { outage: (9 * hour, 12 * hour) }, u64(8178315824412501192)),
     (Market { max_notice_delay: 600, late_wins: (0.5, 300) }, u64(11420369057573558548)),
   )
 
