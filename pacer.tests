@@ -360,6 +360,14 @@ test "passes for a floor don't raise the threshold, whether spending is ahead or
   expect pacer.current_threshold() == 32
 }
 
+test "a pass for a floor doesn't raise the threshold for the bid before it" {
+  var pacer = Pacer.new(Campaign { ..roomy, starting_threshold: 100 })
+  expect pacer.offer(1, 100, 0) == bid(100, 0) and pacer.record_win(1, 100) == :accepted
+  expect pacer.offer_with_floor(2, 700, 6000, 601) == :pass(:below_floor)
+  expect pacer.current_threshold() == 100
+  expect pacer.offer(3, 100, 500_000) == bid(100, 500_000)
+}
+
 fn with_shares(least_share: Int, starting_share: Int) -> Campaign {
   Campaign { ..roomy, least_share, starting_share }
 }

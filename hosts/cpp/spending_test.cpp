@@ -95,6 +95,22 @@ static void test_offers_in_one_minute_of_every_twenty() {
   EXPECT(market.percent_spent() >= 97);
 }
 
+static void test_passes_for_a_floor_between_spells(bool has_floors) {
+  pacer_Campaign campaign = usual_campaign();
+  campaign.budget = 50'000'000;
+  Market market(campaign);
+  for (int64_t now = 0; now < day; now += 100) {
+    if (now % (5 * minute) < 4000) {
+      market.offer(now, ordinary_value(market.offers));
+    } else if (has_floors && now % 1000 == 0) {
+      int64_t before = market.bidder.threshold();
+      pacer_Decision decision = market.bidder.offer(now, 30'000, now, 25'000);
+      if (is_pass(decision, pacer_Pass_below_floor)) EXPECT(market.bidder.threshold() <= before);
+    }
+  }
+  EXPECT(market.percent_spent() >= 99);
+}
+
 int main() {
   test_a_top_up_is_spent_by_closing_time(15 * minute, 16 * hour + 45 * minute, 1'200'000'000);
   test_a_top_up_is_spent_by_closing_time(hour, 16 * hour, 2'000'000'000);
@@ -104,5 +120,7 @@ int main() {
   test_a_flat_price_under_a_short_window(30'000, /*has_outage=*/true);
   test_offers_in_one_minute_of_every_ten();
   test_offers_in_one_minute_of_every_twenty();
+  test_passes_for_a_floor_between_spells(true);
+  test_passes_for_a_floor_between_spells(false);
   std::puts("spending_test: passed");
 }
