@@ -289,6 +289,13 @@ export fn Pacer.offer_with_floor(
       and before.billed + before.reserved < before.budget
       and (capped == 0 or capped < floor))
 
+  // An auction that the campaign can't enter never raises the threshold. At the whole share, where
+  // no steering could meet its floor, it leaves no trace in the steering at all.
+  claim if result is :pass(:below_floor) { @current_threshold() <= (old self).current_threshold() }
+  claim if result is :pass(:below_floor) and (old self).current_share() == 10_000 {
+    identical(@threshold, old @threshold) and @current_share() == 10_000
+  }
+
   // An overrun is the reason given to any opportunity that would otherwise be considered.
   claim if before.billed + before.reserved > before.budget {
     result is :pass(:outside_day | :already_entered)
