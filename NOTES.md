@@ -14,6 +14,7 @@ None.
 8. A cut to less than `spent` plus `reserved` is refused, and the campaign goes on under its old budget. That includes a cut to 0 that's meant to stop it, and any cut during an overrun.
 9. A restart from the journal, with the settings that the day began with, comes back with the same budget and totals.
 10. No limit gives way to get the money spent: not the budget, the rate, the curve, the cap or a floor.
+11. An offer that's passed as `below_floor` never raises the threshold.
 
 ## Other rules
 - An unanswered bid stays reserved until the server reports its result.
@@ -38,7 +39,7 @@ None.
 - The threshold moves by about a sixteenth, at most 180 times in each `lead_ms`, and only on an offer. It rises if a limit turned a bid away, or if bids outran the pace while the share was at its least. Otherwise it falls if spending is behind and an opportunity was below it. For this, an unanswered bid counts for what recent bids have cost on average, late wins included, and never for more than its amount.
 - Bids never count as outrunning the pace while the bill and the open bids together are further behind the curve than the money that comes due in the next `lead_ms`. That holds alike after a silence, an outage or a top-up.
 - The share moves only at the threshold's reviews, after the offer's own decision, and by at most a sixteenth and a unit. It falls if bids outran the pace, and a limit alone never lowers it. Otherwise it rises if spending is behind, even while a limit is turning bids away, unless it's at its least and the threshold falls instead. Its step is about a sixty-fourth while bids are from four fifths of the pace to twice it.
-- A `below_floor` pass is never a reason for the threshold to rise, and doesn't shorten the time that the next bids' pace is measured over. Time without offers is no reason for the threshold or the share to move.
+- A `below_floor` pass only moves anything if spending is behind and the share is under 10,000. Any other verdict on earlier offers waits for the next offer that isn't one. A run of such passes doesn't keep shortening the time that the next bids' pace is measured over. Time without offers is no reason for the threshold or the share to move.
 - A burst that fills some of a review's windows isn't a reason for the threshold to rise, if half as much money was passed as too low in the other windows. Nor is a bid that the rate turns away for being more than all of its window's bids together.
 - If `window_ms` is at most a tenth of `lead_ms`, full windows only raise the threshold for opportunities that would still reach it. Those that the rate turned away have to make up for the bids that the step would have passed in the same windows, to within a sixteenth of the review's bids.
 - A new budget is for the whole day, and may be set at any time and as often as the server likes. It's taken exactly when it's at least `spent` plus `reserved`, so a negative one never is, and the same or a higher one always is. A refused change changes nothing.

@@ -141,6 +141,7 @@ These hold for any calls, with any numbers and at any share. The *bill* is the s
 - If the last slot expects traffic, the whole budget isn't due until the day ends. Bids can still use it up as much as `lead_ms` sooner.
 - The share is always from `least_share` to 10,000, and is always 10,000 in a campaign without shares.
 - Only an offer moves the threshold or the share, each by at most a sixteenth and a unit. They only move at a *review*, and there are at most 180 of those in any `lead_ms`.
+- An offer that's passed as `below_floor` never raises the threshold. If the share is 10,000, it leaves the steering exactly as it was.
 
 **Restarts and crashes**
 - A new pacer with the same starting budget and day accepts another's bids, accepted notices and changes of budget, if they come in their order and before any offer. It then has the same budget, bids and totals, whatever its other settings are.
@@ -164,7 +165,6 @@ No rule depends on a check of its own answer at run time.
 - That spells of 30 seconds to 5 minutes, with silences of up to 20 minutes and prompt notices, each end within one and a half leads of the curve. The day spends at least 97%, and still passes half of its offers for better ones.
 - That a flat price, or a mix of two values, spends at least 99% under a window that's no longer than the time between reviews, with a rate of 1.2 times the curve's pace or more.
 - That a day whose `traffic` ends in zeros answers just as one that ends at closing time. Office hours with an outage or a top-up near closing time spend at least 99%.
-- That passes for a floor don't raise the threshold.
 - That the steering doesn't change by accident. Three simulated days have to give their recorded answers.
 - Which reason is given for a refused notice, or for a pass other than `below_floor` when there's no overrun.
 - That no offer allocates until there are more than `expected_bids` bids, and that none has to build the table's index. The times and sizes above were measured by hand.

@@ -331,7 +331,7 @@ export fn Pacer.offer_with_floor(
   }
 
   @threshold.note_opportunity(value, outcome, @ledger, @lead)
-  @threshold.review(edit @share, @ledger, @curve, @lead)
+  @threshold.review(edit @share, outcome, @ledger, @curve, @lead)
   decision
 }
 

@@ -36,6 +36,8 @@ pub fn Share.part_of(self, money: Money) -> Money {
 
 pub fn Share.is_at_least(self) -> Bool { @value == @least }
 
+pub fn Share.is_whole(self) -> Bool { @value == whole }
+
 pub fn Share.raise(edit self, step: Step) { @value = min(@value + @size_of(step), whole) }
 
 pub fn Share.lower(edit self, step: Step) { @value = max(@value - @size_of(step), @least) }

@@ -107,13 +107,15 @@ pub fn Threshold.note_opportunity(
   ledger: Ledger,
   lead: Milliseconds,
 ) {
+  if outcome is :below_floor { return }
+
   if ledger.clock - @period.stretch.started_at >= ledger.window {
     if not @period.stretch.was_full() { @period.spare += @period.stretch.too_low }
     @period.forgone += @period.stretch.forgone()
     @period.stretch = Stretch { started_at: ledger.clock }
   }
 
-  if outcome is not :below_floor { @period.had_only_below_floor = false }
+  @period.had_only_below_floor = false
   match outcome {
     :too_low(amount) => {
       @period.had_too_low = true
@@ -149,17 +151,20 @@ pub fn Threshold.note_late_win(edit self, price: Money) {
 }
 
 // Compares spending with the curve and moves the threshold and the share a step, if a review is
-// due. It's inline because every offer asks, and it seldom is.
+// due. `latest` is the offer that asks. It's inline because every offer does, and it seldom is.
 pub inline fn Threshold.review(
   edit self,
   edit share: Share,
+  latest: Outcome,
   ledger: Ledger,
   curve: Curve,
   lead: Milliseconds,
 ) {
   spec before = old self
-  spec is_due = (ledger.clock - before.reviewed_at) * 180 > lead
   spec verdict = before.pace(ledger, curve, lead).0
+  spec is_due = (ledger.clock - before.reviewed_at) * 180 > lead
+    and (latest is not :below_floor
+      or (old share.value < 10_000 and (verdict is :behind or before.period.had_only_below_floor)))
 
   // The threshold moves at most 180 times in a lead, and each time by at most a sixteenth and a
   // unit.
@@ -179,7 +184,7 @@ pub inline fn Threshold.review(
     before.period.had_too_low and not before.period.was_held_back()
   }
 
-  claim if is_due and before.period.was_held_back() {
+  claim if is_due and before.period.was_held_back() and latest is not :below_floor {
     @value > before.value or @value == Int.max_value()
   }
 
@@ -207,11 +212,17 @@ pub inline fn Threshold.review(
 
   if ledger.clock - @reviewed_at <= lead / reviews_per_lead { return }
 
+  // A pass for a floor is only reviewed so that the share can rise to meet the floors. Any other
+  // verdict on earlier offers waits for the next one, as it would have without this pass.
+  if latest is :below_floor and share.is_whole() { return }
   (pace, share_step) = @pace(ledger, curve, lead)
+  if latest is :below_floor and pace is not :behind and not @period.had_only_below_floor { return }
+
   (threshold_move, share_move) =
     next_moves(pace, @period.was_held_back(), @period.had_too_low, share.is_at_least())
 
   @value = match threshold_move {
+    :raise if latest is :below_floor => @value
     :raise => @value + min(@step(), Int.max_value() - @value)
     :hold => @value
     :lower => max(@value - @step(), 1)

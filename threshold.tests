@@ -36,6 +36,7 @@ fn Threshold.review_with_share(
   now: Milliseconds,
   behind: Int,
   reserved: Money = 0,
+  latest: Outcome = :too_low(1),
 ) -> (Money, Int) {
   var ledger = Ledger.new(day, day, 1)
   ledger.reserve(1, now - behind)
@@ -46,6 +47,7 @@ fn Threshold.review_with_share(
   var share = Share.new(least_share, starting_share) else panic("the shares are in range")
   @review(
     edit share,
+    latest,
     ledger,
     Curve.new(day, [1], 0, day) else panic("the curve has traffic"),
     usual_lead,
@@ -182,7 +184,7 @@ test "better bids have to take the place of all but a sixteenth, in the same win
 fn reviewed(outcomes: List<Outcome>, share: Int, behind: Int) -> (Money, Int) {
   var threshold = Threshold.new(held, 500_000)
   for outcome in outcomes { threshold.note(outcome, 500_000) }
-  threshold.review_with_share(3000, share, 500_101, behind)
+  threshold.review_with_share(3000, share, 500_101, behind, latest: outcomes[outcomes.size - 1])
 }
 
 test "bids that outrun the pace lower the share, and only raise the threshold once it's least" {
@@ -204,6 +206,19 @@ test "being behind raises the share, unless it's least and the threshold can fal
   expect reviewed([other], 3000, behind: 9000) == (held, 3188)
   expect reviewed([other], 9999, behind: 9000) == (held, 10_000)
   expect reviewed([other, :too_low(1)], 6400, behind: 0) == (held, 6400)
+}
+
+test "a pass for a floor raises the share and not the threshold, even after a limit" {
+  limit = each(Outcome.limited, :at_max_rate(60))
+  expect reviewed([limit, :below_floor], 3000, behind: 9000) == (held, 3188)
+}
+
+test "a pass for a floor leaves the verdict on earlier bids to the next offer" {
+  (share, after) = each((3000, (raised, 3000)), (6400, (held, 5999)), (10_000, (held, 9374)))
+  var threshold = Threshold.new(held, 500_000)
+  threshold.note(:placed(9000), 500_000)
+  expect threshold.review_with_share(3000, share, 500_101, 0, latest: :below_floor) == (held, share)
+  expect threshold.review_with_share(3000, share, 500_102, 0) == after
 }
 
 // The right pace is 101 for the curve, and 101 more for the gap.
