@@ -98,7 +98,9 @@ Lower bids win less often, so there are many more of them. This is the demo's se
 - **Journal.** Each bid makes two entries, or three if it's a late win. Each is saved under Bidder's lock, and a restart replays them all. The busiest hour above writes about 200 a second.
 - **Reserved money.** More bids are open at once, and each counts in full against the window and the lead. When they fill either, the threshold rises, and the share gains less. If the rate is already tight or notices are slow, shares can leave more of the budget unspent: up to 5% more in a few of 400 simulated markets. So give `max_per_window` and `lead_ms` more room.
 
-**To choose `least_share`,** decide how many bids you can afford. If that's one for every opportunity, use 1,000, and the pacer finds the share. Otherwise begin near 8,000 and lower it day by day, since the number of bids climbs steeply as it nears the share that the pacer would find. If most auctions have a floor at some share of their value, don't go below that, or the pacer will alternate between bidding on everything and on nothing.
+**To choose `least_share`,** decide how many bids you can afford. If that's one for every opportunity, use 1,000, and a campaign as large as the demo's finds its share. Otherwise begin near 8,000 and lower it day by day, since the number of bids climbs steeply as it nears the share that the pacer would find. If most auctions have a floor at some share of their value, don't go below that, or the pacer will alternate between bidding on everything and on nothing.
+
+**A small campaign in a large market doesn't find the share,** so too low a `least_share` can be worse than none. On a day like the demo's, $10 at $0.20 in ten minutes wins $22 or $23 of value with 1,000, $24 without shares, and $32 with 4,000. Begin such a campaign near 8,000, and only lower that while the value won keeps rising.
 
 Set `starting_share` to yesterday's usual share, or else to 10,000. A restart begins there again. With a 15-minute lead and steady offers, the share takes about a minute to halve or double at its fastest.
 
