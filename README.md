@@ -111,9 +111,10 @@ Set `starting_share` to yesterday's usual share, or else to 10,000. A restart be
 - **Money counts toward the rate at the time of its bid.** So a backlog of notices can raise `spent` faster than the rate.
 - **The rate doesn't span two days.** A window across midnight can take twice `max_per_window`.
 - **Use the server's own steady clock, and never a time from a request.** The pacer believes a jump ahead, and stays there with one window's money until the clock catches up. That can stop a campaign for the day, even across a restart if that offer got a bid.
-- **The pacer copes with silences of up to 20 minutes between spells of traffic,** under a 15-minute lead. It can't tell one from an outage, and has one rule for both: once it's further behind than the money that's due in the next `lead_ms`, it catches up as fast as its steps and limits allow. So each spell ends about a lead behind the curve, and the day spends at least 97%, if the traffic and the rate have room. Longer silences are made up too, but nothing is spent ahead of one, so the day's last goes unspent. A spell every hour spent 97%, and one every two hours 93%. If you know when they come, mark them in `traffic`.
+- **The pacer copes with silences of up to 20 minutes between spells of traffic,** under a 15-minute lead. It can't tell one from an outage, and has one rule for both: once it's further behind than the money that's due in the next `lead_ms`, it catches up as fast as its steps and limits allow. So each spell ends about a lead behind the curve, and the day spends at least 97%, if the traffic and the rate have room. Longer silences are made up too, but nothing is spent ahead of one, so the day's last goes unspent. A spell every hour spent 97%, and one every two hours 93%. If you know when they come, mark them in `traffic`. Open bids count in full here, so with shares and notices as slow as the spell, one day spent 95%.
+- **Catching up buys dearer wins.** In simulated markets, the hurry after an outage usually cost little value, but with shares and a generous rate it could cost over 10%. A lower maximum rate spreads it out.
 - **A restart may change the cap, the rate, the traffic, the shares or `lead_ms`, but only new bids are held to them.** Restored bids count in full, so offers are passed until the window has room and the curve has caught up. A lower budget is refused if any bid in the journal, even a lost one, wouldn't have fitted it. A higher one is refused if it makes a journaled change into a cut below what was then spent and reserved, which only happens to one that left an overrun.
-- **The best opportunities come first, even if their open bids fill the window.** If they're won for far less than their bids, much of the budget stays unspent. A lower `max_bid` avoids that.
+- **The best opportunities come first, even if their open bids fill the window.** If they're won for far less than their bids, much of the budget stays unspent. A lower `max_bid` avoids that. Keep it well under a lead's money too, since opportunities whose bids don't fit the curve raise the threshold past all the others.
 
 ## What's proved
 These hold for any calls, with any numbers and at any share. The *bill* is the sum of the accepted wins' prices, and a *late win* is one that follows a reported loss.
@@ -143,6 +144,7 @@ These hold for any calls, with any numbers and at any share. The *bill* is the s
 - If the last slot expects traffic, the whole budget isn't due until the day ends. Bids can still use it up as much as `lead_ms` sooner.
 - The share is always from `least_share` to 10,000, and is always 10,000 in a campaign without shares.
 - Only an offer moves the threshold or the share, each by at most a sixteenth and a unit. They only move at a *review*, and there are at most 180 of those in any `lead_ms`.
+- While the bill plus `reserved` is further behind the curve than the money that's due in the next `lead_ms`, a review doesn't lower the share. It only raises the threshold if it judges that a limit held bids back, and that judgment is only tested.
 - An offer that's passed as `below_floor` never raises the threshold. If the share is 10,000, it leaves the steering exactly as it was.
 
 **Restarts and crashes**
@@ -158,14 +160,14 @@ No rule depends on a check of its own answer at run time.
 - Time is what the server says it is. A bid is placed at the latest time that the pacer has taken in, which can be later than its own offer's. The rate and the curve go by that time.
 - A restored bid is held to the budget, but not to the rate, `max_bid`, the curve, a share or a floor.
 - They're about one pacer, so the rate isn't kept across two days, and a restart puts the threshold and the share back to their starting values. Saving the journal and giving it back is the server's job.
-- They cover the Stet library, and assume that no call on a pacer overlaps one that edits it. Bidder's lock sees to that, and is only tested.
+- They cover the Stet library, and assume that no call on a pacer overlaps one that edits it. They also assume that every call reaches the copy of the library that made the pacer. Bidder sees to both, and is only tested.
 
 ## What's only tested
 - How well the threshold steers. In simulated days with enough traffic and notices up to a minute late, spending stays within 0.5% of the budget from the curve at every hour, and makes up a three-hour outage. With up to half of the wins reported as losses five minutes before their notices, the bill stays within 1% of the budget from the curve. Bursts that fill up to a quarter of the windows, or bids that are too big for one, leave at most 1% unspent, where notices are prompt and the other traffic could spend the budget twice over. The pace that it aims for, its hurry at the end of the day and its estimate of what open bids will cost, late wins included, each have tests too.
 - How well the share steers. On the demo's day, shares win at least 25% more value at second price and 50% more at first, within $10 of the curve at every hour. The budget still gets used after an outage, with four times the traffic, with bursts or slow notices, and when every bid starts under its floor. Which way a review moves the share is proved, given its judgment of whether bids outran the pace or spending is behind, but that judgment is only tested.
 - How well spending follows a new budget. On the demo's day, with shares or without, a change to $1,200 or $800 at noon is within $10 of the new curve from 14:00, and at least 99% of it is spent.
 - That spells of 30 seconds to 5 minutes, with silences of up to 20 minutes and prompt notices, each end within one and a half leads of the curve. The day spends at least 97%, and still passes half of its offers for better ones.
-- That a flat price, or a mix of two values, spends at least 99% under a window that's no longer than the time between reviews, with a rate of 1.2 times the curve's pace or more.
+- That a flat price, or a mix of two values, spends at least 99% under a window that's no longer than the time between reviews, with a rate of 1.2 to 3 times the curve's pace. By hand, at 1.2 times and with an hour's lead, a window of about one to three reviews spent 97% at a flat price, and 92% with a few better offers.
 - That a day whose `traffic` ends in zeros answers just as one that ends at closing time. Office hours with an outage or a top-up near closing time spend at least 99%.
 - That the steering doesn't change by accident. Three simulated days have to give their recorded answers.
 - Which reason is given for a refused notice, or for a pass other than `below_floor` when there's no overrun.
