@@ -368,6 +368,33 @@ test "a pass for a floor doesn't raise the threshold for the bid before it" {
   expect pacer.offer(3, 100, 500_000) == bid(100, 500_000)
 }
 
+test "a window of up to a tenth of the lead only raises the threshold for a value a step above it" {
+  (window_ms, value, threshold) = each((1800, 106, 100), (1800, 107, 107), (1801, 106, 107))
+  var pacer = Pacer.new(Campaign {
+    ..roomy,
+    budget: 1_000_000,
+    max_bid: 100,
+    max_per_window: 100,
+    window_ms,
+    lead_ms: 18_000,
+    starting_threshold: 100,
+  })
+
+  expect pacer.offer(1, 100, 500_000) == bid(100, 500_000)
+  expect pacer.offer(2, value, 500_101) == :pass(:at_max_rate)
+  expect pacer.current_threshold() == threshold
+}
+
+test "once the expected traffic has ended, the threshold falls at each review until there are bids" {
+  var pacer = Pacer.new(Campaign { ..roomy, traffic: [1, 0], starting_threshold: 100 })
+  for (now, threshold) in [(600_000, 93), (605_555, 93), (605_556, 87)] {
+    expect pacer.offer(1, 90, now) == :pass(:low_value) and pacer.current_threshold() == threshold
+  }
+
+  expect pacer.offer(1, 90, 605_556) == bid(90, 605_556)
+  expect pacer.offer(2, 600, 611_112) == bid(600, 611_112) and pacer.current_threshold() == 87
+}
+
 fn with_shares(least_share: Int, starting_share: Int) -> Campaign {
   Campaign { ..roomy, least_share, starting_share }
 }

@@ -82,3 +82,23 @@ for budget in 1200 800; do
     expect "$(awk '/^..:00/ && $1 >= "14:00" && $2 - $3 <= 10 && $3 - $2 <= 10' $out/day.txt | wc -l) == 11"
   done
 done
+
+# A cut that's refused changes nothing else.
+day
+mv $out/day.txt $out/usual.txt
+day --noon-budget 100
+sed '/^12:00/a A budget of $100.00 was refused' $out/usual.txt | diff - $out/day.txt
+
+# The demo has to exit with 2, and have a line on standard error that matches the first argument.
+expect_refusal() {
+  message=$1
+  shift
+  echo "demo $*"
+  status=0
+  $out/demo "$@" 2> $out/error.txt || status=$?
+  expect "$status == 2"
+  grep -x "$message" $out/error.txt
+}
+
+expect_refusal "demo: least_share or starting_share is out of range" --shares 5000 1000
+expect_refusal "usage: demo .*" --shares 1000

@@ -55,6 +55,12 @@ static bool has_totals(const Bidder &bidder, int64_t spent, int64_t reserved, in
   return totals.spent == spent && totals.reserved == reserved && totals.overrun == overrun;
 }
 
+// Whether an opportunity gets a bid of its whole value, and a win at that price is accepted.
+static bool bids_and_wins(Bidder &bidder, uint64_t auction, int64_t value, int64_t now_ms) {
+  return is_bid(bidder.offer(auction, value, now_ms), value) &&
+         bidder.record_win(auction, value) == pacer_Receipt_accepted;
+}
+
 static std::string refusal(const pacer_Campaign &campaign, std::vector<JournalEntry> history = {}) {
   try {
     Bidder bidder(campaign, nullptr, history);
@@ -110,6 +116,30 @@ static void test_bad_setups_are_refused() {
   EXPECT(refusal(campaign) == "traffic has a negative weight or an unusable total");
 }
 
+static void test_bad_settings_are_refused_in_order() {
+  const pacer_Campaign good = roomy_campaign();
+  int64_t no_traffic[] = {0};
+  pacer_Campaign campaign = good;
+  campaign.budget = -1;
+  campaign.max_bid = campaign.window_ms = campaign.ends_at_ms = 0;
+  campaign.lead_ms = campaign.starting_threshold = 0;
+  campaign.traffic = {no_traffic, 1, 0};
+
+  EXPECT(refusal(campaign) == "budget is negative");
+  campaign.budget = good.budget;
+  EXPECT(refusal(campaign) == "max_bid isn't positive");
+  campaign.max_bid = good.max_bid;
+  EXPECT(refusal(campaign) == "max_per_window or window_ms isn't positive");
+  campaign.window_ms = good.window_ms;
+  EXPECT(refusal(campaign) == "the day starts before 0 or doesn't end after it starts");
+  campaign.ends_at_ms = good.ends_at_ms;
+  EXPECT(refusal(campaign) == "lead_ms isn't positive");
+  campaign.lead_ms = good.lead_ms;
+  EXPECT(refusal(campaign) == "starting_threshold isn't positive");
+  campaign.starting_threshold = good.starting_threshold;
+  EXPECT(refusal(campaign) == "traffic has a negative weight or an unusable total");
+}
+
 static void test_a_history_that_doesnt_fit_is_refused() {
   using enum JournalEntry::Kind;
   const JournalEntry bad_entries[] = {{bid, 1, 30, 10}, {bid, 2, 99'981, 10}, {bid, 2, 30, 9},
@@ -141,6 +171,20 @@ static void test_a_bid_that_cant_be_journaled_isnt_returned() {
 
   // The lock has been let go, so other threads aren't left hanging.
   EXPECT(failure == "disk full" && has_totals(bidder, 0, 30));
+}
+
+static void test_a_bid_thats_saved_by_a_failed_write_stays_reserved_until_its_loss() {
+  std::vector<JournalEntry> journal;
+  Bidder first(roomy_campaign(), [&](const JournalEntry &entry) {
+    journal.push_back(entry);
+    throw std::runtime_error("disk full");
+  });
+  EXPECT(throws([&] { first.offer(1, 600, 0); }));
+
+  Bidder second(roomy_campaign(), nullptr, journal);
+  EXPECT(has_totals(second, 0, 600));
+  EXPECT(is_pass(second.offer(1, 600, 0), pacer_Pass_already_entered));
+  EXPECT(second.record_loss(1) == pacer_Receipt_accepted && second.totals().available == 1000);
 }
 
 static void test_a_restart_survives_one_failed_write() {
@@ -321,6 +365,51 @@ static void test_a_restart_keeps_a_top_up_that_left_an_overrun() {
   pacer_Campaign richer = roomy_campaign();
   richer.budget = 1500;
   EXPECT(refusal(richer, journal) == "journal entry 5 doesn't fit");
+}
+
+static void test_a_restart_under_a_higher_budget_isnt_journaled() {
+  std::vector<JournalEntry> journal;
+  Bidder first(roomy_campaign(), [&](const JournalEntry &entry) { journal.push_back(entry); });
+  EXPECT(bids_and_wins(first, 1, 300, 0));
+
+  pacer_Campaign richer = roomy_campaign();
+  richer.budget = 2000;
+  Bidder second(richer, [&](const JournalEntry &entry) { journal.push_back(entry); }, journal);
+  EXPECT(bids_and_wins(second, 2, 600, 100) && bids_and_wins(second, 3, 600, 200));
+
+  EXPECT(has_totals(Bidder(richer, nullptr, journal), 1500, 0));
+  EXPECT(refusal(roomy_campaign(), journal) == "journal entry 4 doesn't fit");
+}
+
+static void test_a_journaled_budget_undoes_a_restart_under_a_lower_one() {
+  std::vector<JournalEntry> journal;
+  Bidder first(roomy_campaign(), [&](const JournalEntry &entry) { journal.push_back(entry); });
+  EXPECT(bids_and_wins(first, 1, 300, 0));
+
+  pacer_Campaign poorer = roomy_campaign();
+  poorer.budget = 400;
+  Bidder cut(poorer, nullptr, journal);
+  EXPECT(cut.budget() == 400 && is_bid(cut.offer(2, 600, 100), 100));
+
+  EXPECT(first.set_budget(1000));
+  Bidder uncut(poorer, nullptr, journal);
+  EXPECT(uncut.budget() == 1000 && is_bid(uncut.offer(2, 600, 100), 600));
+}
+
+static void test_a_restart_keeps_a_jump_in_the_time() {
+  pacer_Campaign campaign = roomy_campaign();
+  campaign.budget = 10'000;
+  std::vector<JournalEntry> journal;
+  Bidder first(campaign, [&](const JournalEntry &entry) { journal.push_back(entry); });
+  EXPECT(is_bid(first.offer(1, 600, 999'999), 600));
+  pacer_Decision earlier = first.offer(2, 400, 1);
+  EXPECT(is_bid(earlier, 400) && earlier.bid.placed_at_ms == 999'999);
+  EXPECT(first.record_win(1, 600) == pacer_Receipt_accepted);
+  EXPECT(first.record_win(2, 400) == pacer_Receipt_accepted);
+  EXPECT(is_pass(first.offer(3, 100, 500'000), pacer_Pass_at_max_rate));
+
+  Bidder second(campaign, nullptr, journal);
+  EXPECT(is_pass(second.offer(3, 100, 500'000), pacer_Pass_at_max_rate));
 }
 
 static void test_a_budget_that_cant_be_journaled_stops_the_bidder() {
@@ -618,10 +707,12 @@ int main() {
   test_a_bid_under_its_floor_isnt_placed_or_journaled();
   test_wild_numbers_are_answered();
   test_bad_setups_are_refused();
+  test_bad_settings_are_refused_in_order();
   test_a_history_that_doesnt_fit_is_refused();
   test_the_journal_has_the_time_that_a_bid_was_counted_at();
   test_a_bid_that_cant_be_journaled_isnt_returned();
   test_the_journal_has_every_answer_whichever_write_fails();
+  test_a_bid_thats_saved_by_a_failed_write_stays_reserved_until_its_loss();
   test_a_restart_survives_one_failed_write();
   test_a_restart_keeps_the_books_and_the_rate();
   test_a_restart_under_a_lower_cap_and_rate();
@@ -629,6 +720,9 @@ int main() {
   test_a_restart_keeps_late_wins_and_the_overrun();
   test_a_restart_takes_the_budgets_in_their_turn();
   test_a_restart_keeps_a_top_up_that_left_an_overrun();
+  test_a_restart_under_a_higher_budget_isnt_journaled();
+  test_a_journaled_budget_undoes_a_restart_under_a_lower_one();
+  test_a_restart_keeps_a_jump_in_the_time();
   test_a_budget_that_cant_be_journaled_stops_the_bidder();
   test_a_new_budget_doesnt_read_the_servers_traffic_again();
   test_threads_change_the_budget_while_others_bid();
