@@ -6,6 +6,7 @@ must not panic
 
 import ./curve { Curve }
 import ./ledger { Ledger, Milliseconds, Money }
+import ./period { Period }
 import ./share { Share, Step }
 
 // A lead of 15 minutes gives a review every 5 seconds.
@@ -13,9 +14,6 @@ const reviews_per_lead = 180
 
 // A review moves the threshold by about this fraction of itself.
 const step_divisor = 16
-
-// The part of its bids that a period may give up, in order to fill its windows with better ones.
-const max_forgone = 1.0 / 16.0
 
 // The cost estimate follows about the last thousand answers.
 const answer_decay = 0.999
@@ -33,53 +31,10 @@ type Move = raise | hold | lower
 // How a period's bids compare with the pace that would get spending back on the curve.
 type Pace = too_fast | behind | neither
 
-// A part of a period that's one window long, or shorter if the review comes first.
-data Stretch {
-  started_at: Milliseconds,
-  too_low: F64 = 0.0,
-  // The bids that were placed, but that a threshold one step higher would have passed.
-  marginal: F64 = 0.0,
-  // The bids that the rate turned away, and that the higher threshold would still have wanted.
-  crowded_out: F64 = 0.0,
-}
-
-fn Stretch.was_full(self) -> Bool { @crowded_out > 0.0 }
-
-// Returns how much less the higher threshold would have bid.
-fn Stretch.forgone(self) -> F64 { max(@marginal - @crowded_out, 0.0) }
-
-// What has happened since the last review that had more to go on than passes for a floor.
-data Period {
-  started_at: Milliseconds,
-  had_only_below_floor: Bool = true,
-  placed: F64 = 0.0,
-  had_too_low: Bool = false,
-  had_limited: Bool = false,
-  stretch: Stretch,
-  // A window's money for each stretch that was full, and what was too low in those that weren't.
-  crowded: F64 = 0.0,
-  spare: F64 = 0.0,
-  // The total for the stretches before the current one.
-  forgone: F64 = 0.0,
-}
-
-fn Period.new(now: Milliseconds) -> Period {
-  Period { started_at: now, stretch: Stretch { started_at: now } }
-}
-
-fn Period.was_held_back(self) -> Bool { @had_limited or (@was_crowded() and @had_enough_better()) }
-
-// A burst can fill one window while the others stand empty. Being choosier gives up what those
-// could buy, and only spends the full one's money better, which is taken to be worth half of it.
-fn Period.was_crowded(self) -> Bool { @crowded / 2.0 > @spare }
-
-// Where many opportunities are worth the same, one step passes them all. Unless better ones take
-// nearly all of their place, that leaves windows idle, and their money can't be made up later.
-fn Period.had_enough_better(self) -> Bool { @forgone + @stretch.forgone() <= @placed * max_forgone }
-
 pub type Threshold {
   pub readonly value: Money,
   pub readonly reviewed_at: Milliseconds,
+  // What has happened since the last review that had something to go on.
   period: Period,
   // Decaying totals of what answered bids offered, and what they cost.
   offered: F64 = 0.0,
@@ -107,34 +62,13 @@ pub fn Threshold.note_opportunity(
   ledger: Ledger,
   lead: Milliseconds,
 ) {
-  if outcome is :below_floor { return }
-
-  if ledger.clock - @period.stretch.started_at >= ledger.window {
-    if not @period.stretch.was_full() { @period.spare += @period.stretch.too_low }
-    @period.forgone += @period.stretch.forgone()
-    @period.stretch = Stretch { started_at: ledger.clock }
-  }
-
-  @period.had_only_below_floor = false
+  is_marginal = @is_marginal(value, ledger.window, lead)
   match outcome {
-    :too_low(amount) => {
-      @period.had_too_low = true
-      @period.stretch.too_low += F64(amount)
-    }
-    :below_floor => {}
-    :limited => @period.had_limited = true
-    // A bid that's more than all of the window's bids together wasn't crowded out by them.
-    :at_max_rate(amount) if amount > ledger.max_per_window - ledger.rate_room() => {}
-    // Nor would a higher threshold make room for one that it passes too.
-    :at_max_rate(_) if @is_marginal(value, ledger.window, lead) => {}
-    :at_max_rate(amount) => {
-      if not @period.stretch.was_full() { @period.crowded += F64(ledger.max_per_window) }
-      @period.stretch.crowded_out += F64(amount)
-    }
-    :placed(amount) => {
-      @period.placed += F64(amount)
-      if @is_marginal(value, ledger.window, lead) { @period.stretch.marginal += F64(amount) }
-    }
+    :too_low(amount) => @period.note_too_low(amount, ledger)
+    :below_floor => {}  // No threshold would have got it a bid.
+    :limited => @period.note_limited(ledger)
+    :at_max_rate(amount) => @period.note_at_max_rate(amount, is_marginal, ledger)
+    :placed(amount) => @period.note_placed(amount, is_marginal, ledger)
   }
 }
 
@@ -164,7 +98,7 @@ pub inline fn Threshold.review(
   spec verdict = before.pace(ledger, curve, lead).0
   spec is_due = (ledger.clock - before.reviewed_at) * 180 > lead
     and (latest is not :below_floor
-      or (old share.value < 10_000 and (verdict is :behind or before.period.had_only_below_floor)))
+      or (old share.value < 10_000 and (verdict is :behind or before.period.is_empty)))
 
   // The threshold moves at most 180 times in a lead, and each time by at most a sixteenth and a
   // unit.
@@ -216,7 +150,7 @@ pub inline fn Threshold.review(
   // verdict on earlier offers waits for the next one, as it would have without this pass.
   if latest is :below_floor and share.is_whole() { return }
   (pace, share_step) = @pace(ledger, curve, lead)
-  if latest is :below_floor and pace is not :behind and not @period.had_only_below_floor { return }
+  if latest is :below_floor and pace is not :behind and not @period.is_empty { return }
 
   (threshold_move, share_move) =
     next_moves(pace, @period.was_held_back(), @period.had_too_low, share.is_at_least())
@@ -236,7 +170,7 @@ pub inline fn Threshold.review(
 
   // If passes for a floor began a new period, the next bid would be measured against the pace of
   // less time, and could raise the threshold where it otherwise wouldn't.
-  if not @period.had_only_below_floor { @period = Period(ledger.clock) }
+  if not @period.is_empty { @period = Period(ledger.clock) }
   @reviewed_at = ledger.clock
 }
 
