@@ -6,6 +6,7 @@ must not panic
 
 part proofs/no_floor, proofs/replay
 
+import ./cost { CostEstimate }
 import ./curve { Curve }
 import ./ledger { AuctionId, Ledger, Milliseconds, Money, Receipt, committed_between }
 import ./share { Share }
@@ -83,6 +84,7 @@ pub type Pacer {
   traffic: List<Int>,
   threshold: Threshold,
   share: Share,
+  costs: CostEstimate,
   max_bid: Money,
   lead: Milliseconds,
 }
@@ -111,6 +113,9 @@ pub type Pacer {
   claim every method {
     every auction, bid in old @ledger.bids { @ledger.bids.get(auction)?.placed_at == bid.placed_at }
   }
+
+  // Only a notice changes the estimate of what bids cost.
+  claim every method except [record_win, record_loss] { identical(@costs, old @costs) }
 
   // Only an offer moves the threshold or the share.
   claim every method except [offer, offer_with_floor] {
@@ -226,6 +231,7 @@ export fn Pacer.new(campaign: Campaign) -> Pacer fails BadCampaign {
     traffic: campaign.traffic,
     threshold,
     share,
+    costs: CostEstimate.new(),
     max_bid: campaign.max_bid,
     lead: campaign.lead_ms,
   }
@@ -331,7 +337,7 @@ export fn Pacer.offer_with_floor(
   }
 
   @threshold.note_opportunity(value, outcome, @ledger, @lead)
-  @threshold.review(edit @share, outcome, @ledger, @curve, @lead)
+  @threshold.review(edit @share, outcome, @costs, @ledger, @curve, @lead)
   decision
 }
 
@@ -368,7 +374,7 @@ export fn Pacer.record_win(edit self, auction: AuctionId, price: Int) -> Receipt
   spec standing = before.bids.get(auction)?.standing
 
   // **Charged once.** Only a bid that hasn't been won can be charged, and then it has been. Any
-  // other notice leaves no trace, not even in the threshold's estimate of what bids cost.
+  // other notice leaves no trace, not even in the estimate of what bids cost.
   claim if before.can_charge(auction, price) {
     result is :accepted
       and @ledger.bids.get(auction)?.standing == :won(price)
@@ -396,9 +402,9 @@ export fn Pacer.record_win(edit self, auction: AuctionId, price: Int) -> Receipt
   receipt = @ledger.record_win(auction, price)
   if receipt is :accepted {
     if earlier is some(:open(amount)) {
-      @threshold.note_answer(amount, price)
+      @costs.note_answer(amount, price)
     } else {
-      @threshold.note_late_win(price)
+      @costs.note_late_win(price)
     }
   }
 
@@ -426,7 +432,7 @@ export fn Pacer.record_loss(edit self, auction: AuctionId) -> Receipt {
 
   earlier = @ledger.standing(auction)
   receipt = @ledger.record_loss(auction)
-  if earlier is some(:open(amount)) { @threshold.note_answer(amount, 0) }
+  if earlier is some(:open(amount)) { @costs.note_answer(amount, 0) }
   receipt
 }
 

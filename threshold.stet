@@ -4,8 +4,10 @@
 
 must not panic
 
+import ./cost { CostEstimate }
 import ./curve { Curve }
 import ./ledger { Ledger, Milliseconds, Money }
+import ./pace { Pace, Verdict }
 import ./period { Period }
 import ./share { Share, Step }
 
@@ -14,9 +16,6 @@ const reviews_per_lead = 180
 
 // A review moves the threshold by about this fraction of itself.
 const step_divisor = 16
-
-// The cost estimate follows about the last thousand answers.
-const answer_decay = 0.999
 
 // What became of an opportunity that had some value. The money is its bid, placed or not.
 pub type Outcome =
@@ -28,17 +27,11 @@ pub type Outcome =
 
 type Move = raise | hold | lower
 
-// How a period's bids compare with the pace that would get spending back on the curve.
-type Pace = too_fast | behind | neither
-
 pub type Threshold {
   pub readonly value: Money,
   pub readonly reviewed_at: Milliseconds,
   // What has happened since the last review that had something to go on.
   period: Period,
-  // Decaying totals of what answered bids offered, and what they cost.
-  offered: F64 = 0.0,
-  paid: F64 = 0.0,
 } where value > 0
 
 pub fn Threshold.new(value: Money, now: Milliseconds) -> Threshold {
@@ -72,30 +65,19 @@ pub fn Threshold.note_opportunity(
   }
 }
 
-// A loss has a price of 0.
-pub fn Threshold.note_answer(edit self, amount: Money, price: Money) {
-  @offered = @offered * answer_decay + F64(amount)
-  @paid = @paid * answer_decay + F64(price)
-}
-
-// Corrects the price of an answer that was noted as a loss. A backlog of these can outweigh the
-// answers that are still remembered, but no bid costs more than it offered.
-pub fn Threshold.note_late_win(edit self, price: Money) {
-  @paid = min(@paid + F64(price), @offered)
-}
-
 // Compares spending with the curve and moves the threshold and the share a step, if a review is
 // due. `latest` is the offer that asks. It's inline because every offer does, and it seldom is.
 pub inline fn Threshold.review(
   edit self,
   edit share: Share,
   latest: Outcome,
+  costs: CostEstimate,
   ledger: Ledger,
   curve: Curve,
   lead: Milliseconds,
 ) {
   spec before = old self
-  spec verdict = before.pace(ledger, curve, lead).0
+  spec verdict = Pace.of(before.period, costs, ledger, curve, lead).verdict
   spec is_due = (ledger.clock - before.reviewed_at) * 180 > lead
     and (latest is not :below_floor
       or (old share.value < 10_000 and (verdict is :behind or before.period.is_empty)))
@@ -149,11 +131,11 @@ pub inline fn Threshold.review(
   // A pass for a floor is only reviewed so that the share can rise to meet the floors. Any other
   // verdict on earlier offers waits for the next one, as it would have without this pass.
   if latest is :below_floor and share.is_whole() { return }
-  (pace, share_step) = @pace(ledger, curve, lead)
-  if latest is :below_floor and pace is not :behind and not @period.is_empty { return }
+  pace = Pace.of(@period, costs, ledger, curve, lead)
+  if latest is :below_floor and pace.verdict is not :behind and not @period.is_empty { return }
 
   (threshold_move, share_move) =
-    next_moves(pace, @period.was_held_back(), @period.had_too_low, share.is_at_least())
+    next_moves(pace.verdict, @period.was_held_back(), @period.had_too_low, share.is_at_least())
 
   @value = match threshold_move {
     :raise if latest is :below_floor => @value
@@ -163,9 +145,9 @@ pub inline fn Threshold.review(
   }
 
   match share_move {
-    :raise => share.raise(share_step)
+    :raise => share.raise(share_step(pace))
     :hold => {}
-    :lower => share.lower(share_step)
+    :lower => share.lower(share_step(pace))
   }
 
   // If passes for a floor began a new period, the next bid would be measured against the pace of
@@ -180,7 +162,7 @@ pub inline fn Threshold.review(
 // If the limits are turning opportunities away, it's better to choose which ones. The share then
 // has to make up for being behind, since low bids that lose can fill a limit and spend nothing.
 table next_moves(
-  pace: Pace,
+  verdict: Verdict,
   was_held_back: Bool,
   had_too_low: Bool,
   share_is_least: Bool,
@@ -195,35 +177,8 @@ table next_moves(
   :neither  | false | _    | _     => (:hold, :hold)
 }
 
-// Also returns the size of the share's step.
-fn Threshold.pace(self, ledger: Ledger, curve: Curve, lead: Milliseconds) -> (Pace, Step) {
-  // Unanswered bids count for what they're likely to cost. Counting them in full would leave the
-  // budget unspent, and leaving them out would overshoot whenever notices are late.
-  cost_per_unit = if @offered > 0.0 { @paid / @offered } else { 1.0 }
-  due = curve.due_by(ledger.clock)
-  shortfall = F64(due - ledger.billed) - F64(ledger.reserved) * cost_per_unit
-
-  // The right pace is the curve's, plus enough to close the gap within the lead, or within the
-  // traffic that's still expected. That can run out long before the day does.
-  came_due = due - curve.due_by(@period.started_at)
-  part_to_close =
-    max(fraction(ledger.clock - @period.started_at, lead), fraction(came_due, curve.budget() - due))
-  wanted = F64(came_due) + shortfall * part_to_close
-
-  // The share is quicker to rise than to fall, since the limits stop it from spending too much, and
-  // nothing else stops it from spending too little.
-  cost = @period.placed * cost_per_unit
-  step: Step = if wanted * 0.8 <= cost <= wanted * 2.0 { :small } else { :large }
-
-  // That pace counts on offers coming all the time, and a spell of them has to pay for a silence
-  // too. So no pace is too fast while the gap is more than the coming lead's own money. Open bids
-  // count in full here, since in a quiet hour the estimate's error alone can be that large.
-  is_far_behind = due - ledger.billed - ledger.reserved > curve.due_after(ledger.clock, lead) - due
-  if @period.placed > 0.0 and cost > wanted and not is_far_behind { return (:too_fast, step) }
-  (if shortfall > 0.0 { :behind } else { :neither }, step)
-}
-
-// Returns at most 1, which is also the answer if nothing is left of the whole.
-fn fraction(part: Int, whole: Int) -> F64 {
-  if part >= whole { 1.0 } else { F64(part) / F64(whole) }
+// The share is quicker to rise than to fall, since the limits stop it from spending too much, and
+// nothing else stops it from spending too little.
+fn share_step(pace: Pace) -> Step {
+  if pace.wanted * 0.8 <= pace.cost <= pace.wanted * 2.0 { :small } else { :large }
 }

@@ -24,8 +24,14 @@ fn after_placing(placed: Money, now: Milliseconds) -> Threshold {
 }
 
 // Returns the value after a review at `now`, when what's been spent is `behind` the curve.
-fn Threshold.review_at(edit self, now: Milliseconds, behind: Int, reserved: Money = 0) -> Money {
-  @review_with_share(0, 0, now, behind, reserved).0
+fn Threshold.review_at(
+  edit self,
+  now: Milliseconds,
+  behind: Int,
+  reserved: Money = 0,
+  costs: CostEstimate = CostEstimate.new(),
+) -> Money {
+  @review_with_share(0, 0, now, behind, reserved, costs).0
 }
 
 // Returns the share too.
@@ -36,6 +42,7 @@ fn Threshold.review_with_share(
   now: Milliseconds,
   behind: Int,
   reserved: Money = 0,
+  costs: CostEstimate = CostEstimate.new(),
   latest: Outcome = :too_low(1),
 ) -> (Money, Int) {
   var ledger = Ledger.new(day, day, 1)
@@ -48,6 +55,7 @@ fn Threshold.review_with_share(
   @review(
     edit share,
     latest,
+    costs,
     ledger,
     Curve.new(day, [1], 0, day) else panic("the curve has traffic"),
     usual_lead,
@@ -88,29 +96,16 @@ test "the threshold holds when nothing was bid and spending isn't behind" {
 }
 
 test "open bids count in full until there's an answer, and then for what answers have cost" {
-  var threshold = after_placing(0, 500_000), fills_the_gap = 1000
+  var threshold = after_placing(0, 500_000), costs = CostEstimate.new(), fills_the_gap = 1000
   if each(false, true) {
-    threshold.note_answer(40, 10)
+    costs.note_answer(40, 10)
     fills_the_gap = 4000
   }
 
   var short = copy threshold
-  expect short.review_at(500_000, behind: 1000, reserved: fills_the_gap - 1) == lowered
-  expect threshold.review_at(500_000, behind: 1000, reserved: fills_the_gap) == held
-}
-
-test "the cost estimate follows about the last thousand answers" {
-  var threshold = Threshold.new(held, 0)
-  for _ in 0..10_000 { threshold.note_answer(40, 40) }
-  for _ in 0..1000 { threshold.note_answer(40, 0) }
-  expect 0.3 < threshold.paid / threshold.offered < 0.4
-}
-
-test "a backlog of late wins doesn't make bids look dearer than their amounts" {
-  var threshold = Threshold.new(held, 0)
-  for _ in 0..10_000 { threshold.note_answer(40, 0) }
-  for _ in 0..10_000 { threshold.note_late_win(40) }
-  expect threshold.paid == threshold.offered
+  expect short.review_at(500_000, behind: 1000, reserved: fills_the_gap - 1, costs: costs)
+    == lowered
+  expect threshold.review_at(500_000, behind: 1000, reserved: fills_the_gap, costs: costs) == held
 }
 
 test "a review waits for its period, and the next one doesn't count the same opportunities" {
