@@ -10,7 +10,8 @@ import ./cost { CostEstimate }
 import ./curve { Curve }
 import ./ledger { AuctionId, Ledger, Milliseconds, Money, Receipt, committed_between }
 import ./share { Share }
-import ./threshold { Outcome, Threshold }
+import ./steering { Outcome, Steering, is_within_a_step }
+import ./threshold { Threshold }
 
 // One campaign's settings for one day. Money is in whole units of the server's choosing.
 pub data Campaign {
@@ -82,8 +83,7 @@ pub type Pacer {
   curve: Curve,
   // The curve's marks are rounded, so another budget's can't be worked out from them.
   traffic: List<Int>,
-  threshold: Threshold,
-  share: Share,
+  steering: Steering,
   costs: CostEstimate,
   max_bid: Money,
   lead: Milliseconds,
@@ -101,7 +101,7 @@ pub type Pacer {
       and @curve.ends_at == old @curve.ends_at
       and @max_bid == old @max_bid
       and @lead == old @lead
-      and @share.least == old @share.least
+      and @steering.share.least == old @steering.share.least
       and @ledger.max_per_window == old @ledger.max_per_window
       and @ledger.window == old @ledger.window
   }
@@ -119,18 +119,18 @@ pub type Pacer {
 
   // Only an offer moves the threshold or the share.
   claim every method except [offer, offer_with_floor] {
-    @threshold.value == old @threshold.value and @share.value == old @share.value
+    @steering.threshold == old @steering.threshold and @steering.share == old @steering.share
   }
 
   // They move a step at a time, and at most 180 times in the campaign's lead.
   claim every method {
-    if @threshold.reviewed_at == old @threshold.reviewed_at {
-      @threshold.value == old @threshold.value and @share.value == old @share.value
+    if @steering.reviewed_at == old @steering.reviewed_at {
+      @steering.threshold == old @steering.threshold and @steering.share == old @steering.share
     } else {
-      @threshold.reviewed_at == @ledger.clock
-        and (@ledger.clock - old @threshold.reviewed_at) * 180 > @lead
-        and ((@threshold.value - old @threshold.value).abs() - 1) * 16 <= old @threshold.value
-        and ((@share.value - old @share.value).abs() - 1) * 16 <= old @share.value
+      @steering.reviewed_at == @ledger.clock
+        and (@ledger.clock - old @steering.reviewed_at) * 180 > @lead
+        and is_within_a_step(old @steering.threshold.value, @steering.threshold.value)
+        and is_within_a_step(old @steering.share.value, @steering.share.value)
     }
   }
 
@@ -206,7 +206,7 @@ export fn Pacer.new(campaign: Campaign) -> Pacer fails BadCampaign {
       and result.max_bid == campaign.max_bid
       and result.lead == campaign.lead_ms
       and result.current_threshold() == campaign.starting_threshold
-      and result.share.least == (if has_shares { campaign.least_share } else { 10_000 })
+      and result.steering.share.least == (if has_shares { campaign.least_share } else { 10_000 })
       and result.current_share() == (if has_shares { campaign.starting_share } else { 10_000 })
       and Curve.new(campaign.budget, campaign.traffic, campaign.starts_at_ms, campaign.ends_at_ms)
         == result.curve
@@ -224,13 +224,12 @@ export fn Pacer.new(campaign: Campaign) -> Pacer fails BadCampaign {
   share = Share.new(campaign.least_share, campaign.starting_share) else fail :share
   ledger =
     Ledger.new(campaign.budget, campaign.max_per_window, campaign.window_ms, campaign.expected_bids)
-  threshold = Threshold.new(campaign.starting_threshold, campaign.starts_at_ms)
+  threshold = Threshold.new(campaign.starting_threshold)
   Pacer {
     ledger,
     curve,
     traffic: campaign.traffic,
-    threshold,
-    share,
+    steering: Steering.new(threshold, share, campaign.starts_at_ms),
     costs: CostEstimate.new(),
     max_bid: campaign.max_bid,
     lead: campaign.lead_ms,
@@ -299,7 +298,7 @@ export fn Pacer.offer_with_floor(
   // no steering could meet its floor, it leaves no trace in the steering at all.
   claim if result is :pass(:below_floor) { @current_threshold() <= (old self).current_threshold() }
   claim if result is :pass(:below_floor) and (old self).current_share() == 10_000 {
-    identical(@threshold, old @threshold) and @current_share() == 10_000
+    identical(@steering, old @steering)
   }
 
   // An overrun is the reason given to any opportunity that would otherwise be considered.
@@ -336,15 +335,15 @@ export fn Pacer.offer_with_floor(
     :pass(_) => :limited
   }
 
-  @threshold.note_opportunity(value, outcome, @ledger, @lead)
-  @threshold.review(edit @share, outcome, @costs, @ledger, @curve, @lead)
+  @steering.note_opportunity(value, outcome, @ledger, @lead)
+  @steering.review(outcome, @costs, @ledger, @curve, @lead)
   decision
 }
 
 fn Pacer.decide(edit self, auction: AuctionId, value: Money, floor: Int) -> Decision {
   proved require not @ledger.bids.has(auction)
 
-  if value < @threshold.value { return :pass(:low_value) }
+  if value < @steering.threshold.value { return :pass(:low_value) }
 
   amount = @amount_for(value)
   if @limit_on(amount, floor) is some(limit) { return :pass(limit) }
@@ -354,7 +353,10 @@ fn Pacer.decide(edit self, auction: AuctionId, value: Money, floor: Int) -> Deci
 }
 
 fn Pacer.amount_for(self, value: Money) -> Money {
-  min(min(@share.part_of(value), @max_bid), min(@ledger.max_per_window, @ledger.available()))
+  min(
+    min(@steering.share.part_of(value), @max_bid),
+    min(@ledger.max_per_window, @ledger.available()),
+  )
 }
 
 // A bid isn't cut to fit the curve or the window, since scraps of room would only buy losing bids.
@@ -447,7 +449,7 @@ export fn Pacer.set_budget(edit self, budget: Int) -> Bool {
   claim if budget == before.budget { identical(self, old self) }
 
   claim identical(@ledger.bids, before.bids)
-  claim identical(@threshold, old @threshold), identical(@share, old @share)
+  claim identical(@steering, old @steering)
 
   if budget < @ledger.spent() + @ledger.reserved { return false }
 
@@ -475,7 +477,7 @@ export fn Pacer.restore_bid(edit self, auction: AuctionId, amount: Int, placed_a
       and entry.standing == :open(amount)
       and entry.placed_at == placed_at_ms
       and @ledger.clock == placed_at_ms
-      and identical(@threshold, old @threshold)
+      and identical(@steering, old @steering)
   } else {
     identical(self, old self)
   }
@@ -512,7 +514,7 @@ export fn Pacer.totals(self) -> Totals {
 export fn Pacer.current_budget(self) -> Money { @ledger.budget }
 
 // Returns the least value that the next opportunity needs in order to get a bid.
-export fn Pacer.current_threshold(self) -> Money { @threshold.value }
+export fn Pacer.current_threshold(self) -> Money { @steering.threshold.value }
 
 // Returns the share of its value that the next bid may be, in ten-thousandths.
-export fn Pacer.current_share(self) -> Int { @share.value }
+export fn Pacer.current_share(self) -> Int { @steering.share.value }

@@ -6,64 +6,73 @@ const lowered = 29
 const held = 32
 const raised = 35
 
+fn without_shares(now: Milliseconds, threshold: Money = held) -> Steering {
+  share = Share.new(0, 0) else panic("two zeros are allowed")
+  Steering.new(Threshold.new(threshold), share, now)
+}
+
+// It begins at 500,000, and its least share is 3000.
+fn with_share(starting: Int) -> Steering {
+  share = Share.new(3000, starting) else panic("the share is in range")
+  Steering.new(Threshold.new(held), share, 500_000)
+}
+
 // Notes an opportunity, where the rate allows 100 in each 10 ms, and the window holds 60.
-fn Threshold.note(edit self, outcome: Outcome, now: Milliseconds = 0, value: Money = raised) {
+fn Steering.note(edit self, outcome: Outcome, now: Milliseconds = 0, value: Money = raised) {
   var ledger = Ledger.new(day, 100, 10)
   ledger.advance(now)
   ledger.reserve(1, 60)
   @note_opportunity(value, outcome, ledger, usual_lead)
 }
 
-// A threshold that passed an opportunity and placed bids in the 200 ms before `now`.
-fn after_placing(placed: Money, now: Milliseconds) -> Threshold {
-  var threshold = Threshold.new(held, now - 200)
-  threshold.note(:too_low(1))
-  threshold.note(:placed(placed / 2))
-  threshold.note(:placed(placed - placed / 2))
-  threshold
+// A steering that passed an opportunity and placed bids in the 200 ms before `now`.
+fn after_placing(placed: Money, now: Milliseconds) -> Steering {
+  var steering = without_shares(now - 200)
+  steering.note(:too_low(1))
+  steering.note(:placed(placed / 2))
+  steering.note(:placed(placed - placed / 2))
+  steering
 }
 
-// Returns the value after a review at `now`, when what's been spent is `behind` the curve.
-fn Threshold.review_at(
+// Reviews at `now`, when what's been spent is `behind` the curve, and returns the threshold.
+fn Steering.review_at(
   edit self,
-  now: Milliseconds,
-  behind: Int,
-  reserved: Money = 0,
-  costs: CostEstimate = CostEstimate.new(),
-) -> Money {
-  @review_with_share(0, 0, now, behind, reserved, costs).0
-}
-
-// Returns the share too.
-fn Threshold.review_with_share(
-  edit self,
-  least_share: Int,
-  starting_share: Int,
   now: Milliseconds,
   behind: Int,
   reserved: Money = 0,
   costs: CostEstimate = CostEstimate.new(),
   latest: Outcome = :too_low(1),
-) -> (Money, Int) {
+) -> Money {
   var ledger = Ledger.new(day, day, 1)
   ledger.reserve(1, now - behind)
   expect ledger.record_win(1, now - behind) == :accepted
   ledger.reserve(2, reserved)
   ledger.advance(now)
 
-  var share = Share.new(least_share, starting_share) else panic("the shares are in range")
-  @review(
-    edit share,
-    latest,
-    costs,
-    ledger,
-    Curve.new(day, [1], 0, day) else panic("the curve has traffic"),
-    usual_lead,
-  )
-  (@value, share.value)
+  curve = Curve.new(day, [1], 0, day) else panic("the curve has traffic")
+  @review(latest, costs, ledger, curve, usual_lead)
+  @threshold.value
 }
 
-// The curve's own pace is 200 in each of these. The rest is the period's share of the gap.
+// Returns the share too.
+fn Steering.review_with_share(
+  edit self,
+  now: Milliseconds,
+  behind: Int,
+  latest: Outcome,
+) -> (Money, Int) {
+  value = @review_at(now, behind, latest: latest)
+  (value, @share.value)
+}
+
+// Returns the threshold and the share after a review of these.
+fn reviewed(outcomes: List<Outcome>, share: Int, behind: Int) -> (Money, Int) {
+  var steering = with_share(share)
+  for outcome in outcomes { steering.note(outcome, 500_000) }
+  steering.review_with_share(500_101, behind, latest: outcomes[outcomes.size - 1])
+}
+
+// The curve's own pace is 200 in each of these. The rest is the period's part of the gap.
 test "the right pace closes a gap within the lead, or by the end of the day if that's sooner" {
   (now, behind, pace) = each(
     (500_000, 9000, 200 + 100),  // The lead is 90 periods.
@@ -80,106 +89,99 @@ test "the right pace closes a gap within the lead, or by the end of the day if t
 test "no pace is too fast while the gap is more than comes due in the next lead" {
   (now, coming) = each((500_000, usual_lead), (999_000, 1000))
   (open, value) = each((0, lowered), (1, raised))
-  var threshold = after_placing(100_000, now)
-  expect threshold.review_at(now, behind: coming + 1, reserved: open) == value
+  var steering = after_placing(100_000, now)
+  expect steering.review_at(now, behind: coming + 1, reserved: open) == value
 }
 
 test "the right pace is slower than the curve's while spending is ahead" {
   (placed, value) = each((100, held), (101, raised))
-  var threshold = after_placing(placed, 500_000)
-  expect threshold.review_at(500_000, behind: -9000) == value
+  var steering = after_placing(placed, 500_000)
+  expect steering.review_at(500_000, behind: -9000) == value
 }
 
 test "the threshold holds when nothing was bid and spending isn't behind" {
-  var threshold = after_placing(0, 500_000)
-  expect threshold.review_at(500_000, behind: each(0, -1, -400_000)) == held
+  var steering = after_placing(0, 500_000)
+  expect steering.review_at(500_000, behind: each(0, -1, -400_000)) == held
 }
 
 test "open bids count in full until there's an answer, and then for what answers have cost" {
-  var threshold = after_placing(0, 500_000), costs = CostEstimate.new(), fills_the_gap = 1000
+  var steering = after_placing(0, 500_000), costs = CostEstimate.new(), fills_the_gap = 1000
   if each(false, true) {
     costs.note_answer(40, 10)
     fills_the_gap = 4000
   }
 
-  var short = copy threshold
+  var short = copy steering
   expect short.review_at(500_000, behind: 1000, reserved: fills_the_gap - 1, costs: costs)
     == lowered
-  expect threshold.review_at(500_000, behind: 1000, reserved: fills_the_gap, costs: costs) == held
+  expect steering.review_at(500_000, behind: 1000, reserved: fills_the_gap, costs: costs) == held
 }
 
 test "a review waits for its period, and the next one doesn't count the same opportunities" {
   (outcome, value) =
     each((Outcome.too_low(1), lowered), (:limited, raised), (:placed(9000), raised))
-  var threshold = Threshold.new(held, 500_000)
-  threshold.note(outcome)
-  expect threshold.review_at(500_100, behind: 9000) == held
-  expect threshold.review_at(500_101, behind: 9000) == value
-  expect threshold.review_at(500_202, behind: 9000) == value
+  var steering = without_shares(500_000)
+  steering.note(outcome)
+  expect steering.review_at(500_100, behind: 9000) == held
+  expect steering.review_at(500_101, behind: 9000) == value
+  expect steering.review_at(500_202, behind: 9000) == value
 }
 
 test "the threshold can come all the way down, and stops at 1" {
-  var threshold = Threshold.new(each(1, 2), 0)
-  threshold.note(:too_low(1))
-  expect threshold.review_at(500_000, behind: 9000) == 1
+  var steering = without_shares(0, threshold: each(1, 2))
+  steering.note(:too_low(1))
+  expect steering.review_at(500_000, behind: 9000) == 1
 }
 
 test "a full window raises the threshold, unless half as much was too low in windows with room" {
   (full_windows, spare, value) =
     each((1, 0, raised), (1, 49, raised), (1, 50, lowered), (2, 99, raised), (2, 100, lowered))
-  var threshold = Threshold.new(held, 500_000)
-  threshold.note(:too_low(spare), 500_000)
+  var steering = without_shares(500_000)
+  steering.note(:too_low(spare), 500_000)
   for window in 1..=full_windows {
-    for _ in 0..3 { threshold.note(:at_max_rate(60), 500_000 + 10 * window) }
+    for _ in 0..3 { steering.note(:at_max_rate(60), 500_000 + 10 * window) }
   }
 
-  expect threshold.review_at(500_101, behind: 9000) == value
+  expect steering.review_at(500_101, behind: 9000) == value
 }
 
 test "what was too low in a full window isn't spare" {
-  var threshold = Threshold.new(held, 500_000)
-  threshold.note(:too_low(1000), 500_000)
-  threshold.note(:at_max_rate(60), 500_009)
-  threshold.note(:too_low(1000), 500_009)
-  threshold.note(:too_low(1), 500_010)
-  expect threshold.review_at(500_101, behind: 9000) == raised
+  var steering = without_shares(500_000)
+  steering.note(:too_low(1000), 500_000)
+  steering.note(:at_max_rate(60), 500_009)
+  steering.note(:too_low(1000), 500_009)
+  steering.note(:too_low(1), 500_010)
+  expect steering.review_at(500_101, behind: 9000) == raised
 }
 
 test "the curve and the budget raise the threshold, however much was too low" {
-  var threshold = Threshold.new(held, 500_000)
-  threshold.note(:too_low(1000), 500_000)
-  threshold.note(:limited, 500_010)
-  expect threshold.review_at(500_101, behind: 9000) == raised
+  var steering = without_shares(500_000)
+  steering.note(:too_low(1000), 500_000)
+  steering.note(:limited, 500_010)
+  expect steering.review_at(500_101, behind: 9000) == raised
 }
 
 test "a bid that's more than the window holds doesn't make it count as full" {
   (amount, value) = each((60, raised), (61, lowered))
-  var threshold = Threshold.new(held, 500_000)
-  threshold.note(:too_low(1), 500_000)
-  threshold.note(:at_max_rate(amount), 500_000)
-  expect threshold.review_at(500_101, behind: 9000) == value
+  var steering = without_shares(500_000)
+  steering.note(:too_low(1), 500_000)
+  steering.note(:at_max_rate(amount), 500_000)
+  expect steering.review_at(500_101, behind: 9000) == value
 }
 
 test "a full window only raises the threshold for an opportunity that would still reach it" {
   (value, after) = each((raised, raised), (raised - 1, held))
-  var threshold = Threshold.new(held, 500_000)
-  threshold.note(:at_max_rate(60), 500_000, value)
-  expect threshold.review_at(500_101, behind: 9000) == after
+  var steering = without_shares(500_000)
+  steering.note(:at_max_rate(60), 500_000, value)
+  expect steering.review_at(500_101, behind: 9000) == after
 }
 
 test "better bids have to take the place of all but a sixteenth, in the same window" {
   (better, wait, after) = each((45, 0, raised), (44, 0, held), (60, 10, held))
-  var threshold = Threshold.new(held, 500_000)
-  threshold.note(:placed(48), 500_000, value: held)
-  threshold.note(:at_max_rate(better), 500_000 + wait)
-  expect threshold.review_at(500_101, behind: 9000) == after
-}
-
-// Returns the threshold and the share after a review of these, where the least share is 3000.
-fn reviewed(outcomes: List<Outcome>, share: Int, behind: Int) -> (Money, Int) {
-  var threshold = Threshold.new(held, 500_000)
-  for outcome in outcomes { threshold.note(outcome, 500_000) }
-  threshold.review_with_share(3000, share, 500_101, behind, latest: outcomes[outcomes.size - 1])
+  var steering = without_shares(500_000)
+  steering.note(:placed(48), 500_000, value: held)
+  steering.note(:at_max_rate(better), 500_000 + wait)
+  expect steering.review_at(500_101, behind: 9000) == after
 }
 
 test "bids that outrun the pace lower the share, and only raise the threshold once it's least" {
@@ -210,10 +212,10 @@ test "a pass for a floor raises the share and not the threshold, even after a li
 
 test "a pass for a floor leaves the verdict on earlier bids to the next offer" {
   (share, after) = each((3000, (raised, 3000)), (6400, (held, 5999)), (10_000, (held, 9374)))
-  var threshold = Threshold.new(held, 500_000)
-  threshold.note(:placed(9000), 500_000)
-  expect threshold.review_with_share(3000, share, 500_101, 0, latest: :below_floor) == (held, share)
-  expect threshold.review_with_share(3000, share, 500_102, 0) == after
+  var steering = with_share(share)
+  steering.note(:placed(9000), 500_000)
+  expect steering.review_with_share(500_101, behind: 0, latest: :below_floor) == (held, share)
+  expect steering.review_with_share(500_102, behind: 0, latest: :too_low(1)) == after
 }
 
 // The right pace is 101 for the curve, and 101 more for the gap.
