@@ -7,6 +7,13 @@ import ./ledger { Ledger, Milliseconds, Money }
 // The part of its bids that a period may give up, in order to fill its windows with better ones.
 const max_forgone = 1.0 / 16.0
 
+// What a period has to say about the threshold. The first of these that applies is given.
+pub type Finding =
+  | empty      // Nothing was noted.
+  | held_back  // The limits turned away opportunities that a higher one would have had room for.
+  | choosy     // An opportunity was below it.
+  | content
+
 // A part of a period that's one window long, or shorter if the review comes first.
 data Stretch {
   started_at: Milliseconds,
@@ -35,6 +42,7 @@ pub type Period {
   // The total for the stretches before the current one.
   forgone: F64 = 0.0,
 }
+  claim if @is_empty { not (@placed > 0.0 or @had_too_low or @was_held_back()) }
 
 pub fn Period.new(now: Milliseconds) -> Period {
   Period { started_at: now, stretch: Stretch { started_at: now } }
@@ -78,7 +86,12 @@ fn Period.note_offer(edit self, ledger: Ledger) {
   @stretch = Stretch { started_at: ledger.clock }
 }
 
-// Whether the limits turned away opportunities that a higher threshold would have had room for.
+pub fn Period.finding(self) -> Finding {
+  if @is_empty { return :empty }
+  if @was_held_back() { return :held_back }
+  if @had_too_low { :choosy } else { :content }
+}
+
 pub fn Period.was_held_back(self) -> Bool {
   @had_limited or (@was_crowded() and @had_enough_better())
 }

@@ -8,7 +8,7 @@ import ./cost { CostEstimate }
 import ./curve { Curve }
 import ./ledger { Ledger, Milliseconds, Money }
 import ./pace { Pace, Verdict }
-import ./period { Period }
+import ./period { Finding, Period }
 import ./share { Share, Step }
 import ./threshold { Threshold }
 
@@ -120,19 +120,13 @@ pub inline fn Steering.review(
       and (@threshold.value <= old @threshold.value or before.period.was_held_back())
   }
 
-  if ledger.clock - @reviewed_at <= lead / reviews_per_lead { return }
+  if not @wants_review(latest, ledger.clock, lead) { return }
 
-  // A pass for a floor is only reviewed so that the share can rise to meet the floors. Any other
-  // verdict on earlier offers waits for the next one, as it would have without this pass.
-  if latest is :below_floor and @share.is_whole() { return }
   pace = Pace.of(@period, costs, ledger, curve, lead)
-  if latest is :below_floor and pace.verdict is not :behind and not @period.is_empty { return }
-
   (threshold_move, share_move) =
-    next_moves(pace.verdict, @period.was_held_back(), @period.had_too_low, @share.is_at_least())
+    next_moves(latest, pace.verdict, @period.finding(), @share.is_at_least()) else return
 
   match threshold_move {
-    :raise if latest is :below_floor => {}
     :raise => @threshold.raise()
     :hold => {}
     :lower => @threshold.lower()
@@ -150,25 +144,38 @@ pub inline fn Steering.review(
   @reviewed_at = ledger.clock
 }
 
-// Returns the threshold's move and the share's. Money is saved by bidding less before it's saved by
-// entering fewer auctions, so a share that's at its least waits for the threshold to come down.
-//
-// If the limits are turning opportunities away, it's better to choose which ones. The share then
-// has to make up for being behind, since low bids that lose can fill a limit and spend nothing.
+// A pass for a floor only asks for a review so that the share can rise to meet the floors.
+fn Steering.wants_review(self, latest: Outcome, now: Milliseconds, lead: Milliseconds) -> Bool {
+  now - @reviewed_at > lead / reviews_per_lead
+    and not (latest is :below_floor and @share.is_whole())
+}
+
+// Returns the threshold's move and the share's, or none to leave the review to the next offer.
 table next_moves(
+  latest: Outcome,
   verdict: Verdict,
-  was_held_back: Bool,
-  had_too_low: Bool,
+  finding: Finding,
   share_is_least: Bool,
-) -> (Move, Move) {
-  :too_fast | false | _    | false => (:hold, :lower)
-  :too_fast | _     | _    | _     => (:raise, :lower)
-  :behind   | true  | _    | _     => (:raise, :raise)
-  :behind   | false | true | true  => (:lower, :hold)
-  :behind   | false | true | false => (:lower, :raise)
-  :behind   | false | _    | _     => (:hold, :raise)
-  :neither  | true  | _    | _     => (:raise, :hold)
-  :neither  | false | _    | _     => (:hold, :hold)
+) -> (Move, Move)? {
+  // A pass for a floor never raises the threshold. Unless spending is behind, any earlier offers
+  // wait for their verdict, as they would have without it.
+  :below_floor | :behind   | :held_back | _     => (:hold, :raise)
+  :below_floor | :neither  | :empty     | _     => (:hold, :hold)
+  :below_floor | :neither  | _          | _     => none
+  :below_floor | :too_fast | _          | _     => none
+  // If the limits are turning opportunities away, it's better to choose which ones. The share then
+  // has to make up for being behind, since low bids that lose can fill a limit and spend nothing.
+  _            | :too_fast | :held_back | _     => (:raise, :lower)
+  _            | :behind   | :held_back | _     => (:raise, :raise)
+  _            | :neither  | :held_back | _     => (:raise, :hold)
+  // Money is saved by bidding less before it's saved by entering fewer auctions, so a share that's
+  // at its least waits for the threshold to come down.
+  _            | :too_fast | _          | false => (:hold, :lower)
+  _            | :too_fast | _          | true  => (:raise, :hold)
+  _            | :behind   | :choosy    | true  => (:lower, :hold)
+  _            | :behind   | :choosy    | false => (:lower, :raise)
+  _            | :behind   | _          | _     => (:hold, :raise)
+  _            | :neither  | _          | _     => (:hold, :hold)
 }
 
 // The share is quicker to rise than to fall, since the limits stop it from spending too much, and
