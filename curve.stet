@@ -101,7 +101,7 @@ pub spec fn traffic_by(traffic: [Int], starts_at: Int, ends_at: Int, time: Int) 
   traffic[..position / day].sum() * day + traffic[position / day] * (position % day)
 }
 
-// **Curve.** At every millisecond, what's due is at most the traffic's exact share of the budget,
+// **Curve.** At every millisecond, what's due is at most the traffic's exact part of the budget,
 // and less than two units short of it.
 pub proof fn follows_traffic(curve: Curve, budget: Money, traffic: [Int], time: Int) {
   require Curve.new(budget, traffic, curve.starts_at, curve.ends_at) == curve

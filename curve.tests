@@ -14,7 +14,7 @@ test "slots needn't divide the day evenly" {
   expect curve.due_by(1000 + time) == 30 * time
 }
 
-test "a curve needs weights that can be shared out" {
+test "a curve needs weights that a budget can be divided by" {
   expect Curve.new(100, [5, -1], 0, 10) is none
   expect Curve.new(100, [Int.max_value(), 1], 0, 10) is none
   expect Curve.new(100, [], 0, 10) is none
@@ -28,7 +28,7 @@ test "the largest numbers don't overflow" {
   expect curve.due_by(most) == most
 }
 
-test "what's due is the exact share, or one unit less from rounding" (
+test "what's due is the exact part, or one unit less from rounding" (
   budget: u32,
   first: u8,
   rest: List<u8>,
@@ -41,8 +41,8 @@ test "what's due is the exact share, or one unit less from rounding" (
   var so_far = 0
   for ms in 0..time { so_far += traffic[ms / 100] }
 
-  share = budget * so_far / (traffic.sum() * 100)
-  expect share - 1 <= curve_of(budget, traffic, 1000 + day).due_by(1000 + time) <= share
+  exact = budget * so_far / (traffic.sum() * 100)
+  expect exact - 1 <= curve_of(budget, traffic, 1000 + day).due_by(1000 + time) <= exact
 }
 
 test "a curve of one slot spreads the budget over the whole day" {

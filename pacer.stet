@@ -251,9 +251,18 @@ export fn Pacer.offer_with_floor(
   floor: Int,
 ) -> Decision {
   spec before = old @ledger
+  spec curve = old @curve
   spec time = max(now_ms, before.clock)
   spec portion = value * (old self).current_share() / 10_000
   spec capped = min(min(portion, old @max_bid), min(before.max_per_window, before.available()))
+  spec committed = before.billed + before.reserved
+
+  spec is_new_today = curve.starts_at <= now_ms < curve.ends_at and not before.bids.has(auction)
+  spec is_considered = is_new_today and value >= (old self).current_threshold()
+  spec meets_floor = capped > 0 and capped >= floor
+  spec fits_curve = committed + capped <= curve.due_by(min(time + old @lead, curve.ends_at))
+  spec fits_rate = committed_between(before.bids.values(), time - before.window + 1, time) + capped
+    <= before.max_per_window
 
   // **Value.** A bid is within the value's share and the cap, meets the floor, and is reserved in
   // full.
@@ -269,30 +278,12 @@ export fn Pacer.offer_with_floor(
     identical(@ledger.bids, before.bids)
   }
 
-  // **Curve.** A bid never takes the campaign further ahead than its lead.
-  claim if result is :bid(_) {
-    @ledger.billed + @ledger.reserved <= @curve.due_by(min(time + @lead, @curve.ends_at))
-  }
-
   // **No idle budget.** There's a bid exactly when the value is enough and every limit allows it.
-  claim (result is :bid(_))
-    == (@curve.starts_at <= now_ms < @curve.ends_at
-      and not before.bids.has(auction)
-      and value >= (old self).current_threshold()
-      and capped > 0
-      and capped >= floor
-      and before.billed + before.reserved + capped
-        <= @curve.due_by(min(time + @lead, @curve.ends_at))
-      and committed_between(before.bids.values(), time - before.window + 1, time) + capped
-        <= before.max_per_window)
+  claim (result is :bid(_)) == (is_considered and meets_floor and fits_curve and fits_rate)
 
   // **Floor.** Only the reasons before it keep a bid that's too small from being called that.
   claim (result is :pass(:below_floor))
-    == (@curve.starts_at <= now_ms < @curve.ends_at
-      and not before.bids.has(auction)
-      and value >= (old self).current_threshold()
-      and before.billed + before.reserved < before.budget
-      and (capped == 0 or capped < floor))
+    == (is_considered and committed < before.budget and not meets_floor)
 
   // An auction that the campaign can't enter never raises the threshold. At the whole share, where
   // no steering could meet its floor, it leaves no trace in the steering at all.
@@ -302,18 +293,14 @@ export fn Pacer.offer_with_floor(
   }
 
   // An overrun is the reason given to any opportunity that would otherwise be considered.
-  claim if before.billed + before.reserved > before.budget {
+  claim if committed > before.budget {
     result is :pass(:outside_day | :already_entered)
       or result
         == :pass(if value < (old self).current_threshold() { :low_value } else { :out_of_budget })
   }
 
   // An offer that's outside the day or made again leaves no trace. Any other brings the clock on.
-  claim if @curve.starts_at <= now_ms < @curve.ends_at and not before.bids.has(auction) {
-    @ledger.clock == time
-  } else {
-    identical(self, old self)
-  }
+  claim if is_new_today { @ledger.clock == time } else { identical(self, old self) }
 
   claim @ledger.billed == before.billed
   claim every other: AuctionId {
@@ -326,47 +313,34 @@ export fn Pacer.offer_with_floor(
   @ledger.advance(now_ms)
   if value <= 0 { return :pass(:low_value) }
 
-  decision = @decide(auction, value, floor)
-  outcome: Outcome = match decision {
-    :bid(bid) => :placed(bid.amount)
-    :pass(:low_value) => :too_low(@amount_for(value))
-    :pass(:below_floor) => :below_floor
-    :pass(:at_max_rate) => :at_max_rate(@amount_for(value))
-    :pass(_) => :limited
-  }
-
+  (decision, outcome) = @decide(value, floor)
+  if decision is :bid(bid) { @ledger.reserve(auction, bid.amount) }
   @steering.note_opportunity(value, outcome, @ledger, @lead)
   @steering.review(outcome, @costs, @ledger, @curve, @lead)
   decision
 }
 
-fn Pacer.decide(edit self, auction: AuctionId, value: Money, floor: Int) -> Decision {
-  proved require not @ledger.bids.has(auction)
-
-  if value < @steering.threshold.value { return :pass(:low_value) }
-
+// Returns the server's answer, and what the steering is told of it.
+fn Pacer.decide(self, value: Money, floor: Int) -> (Decision, Outcome) {
   amount = @amount_for(value)
-  if @limit_on(amount, floor) is some(limit) { return :pass(limit) }
+  if value < @steering.threshold.value { return (:pass(:low_value), :too_low(amount)) }
+  if @ledger.available() == 0 { return (:pass(:out_of_budget), :limited) }
+  if amount == 0 or amount < floor { return (:pass(:below_floor), :below_floor) }
 
-  @ledger.reserve(auction, amount)
-  :bid(Bid { amount, placed_at_ms: @ledger.clock })
+  // A bid isn't cut to fit the curve or the window, since scraps of room only buy losing bids.
+  if amount > @curve_room() { return (:pass(:ahead_of_curve), :limited) }
+  if amount > @ledger.rate_room() { return (:pass(:at_max_rate), :at_max_rate(amount)) }
+  (:bid(Bid { amount, placed_at_ms: @ledger.clock }), :placed(amount))
 }
 
 fn Pacer.amount_for(self, value: Money) -> Money {
-  min(
-    min(@steering.share.part_of(value), @max_bid),
-    min(@ledger.max_per_window, @ledger.available()),
-  )
+  portion = @steering.share.part_of(value)
+  min(min(portion, @max_bid), min(@ledger.max_per_window, @ledger.available()))
 }
 
-// A bid isn't cut to fit the curve or the window, since scraps of room would only buy losing bids.
-fn Pacer.limit_on(self, amount: Money, floor: Int) -> Pass? {
-  if @ledger.available() == 0 { return :out_of_budget }
-  if amount == 0 or amount < floor { return :below_floor }
-
-  allowed = @curve.due_after(@ledger.clock, @lead)
-  if amount > allowed - @ledger.billed - @ledger.reserved { return :ahead_of_curve }
-  if amount > @ledger.rate_room() { :at_max_rate } else { none }
+// Returns the largest bid that the curve allows. It's negative if spending is too far ahead.
+fn Pacer.curve_room(self) -> Int {
+  @curve.due_after(@ledger.clock, @lead) - @ledger.billed - @ledger.reserved
 }
 
 // Charges a won auction its price. Notices may come in any order, and after the day has ended. A

@@ -34,7 +34,7 @@ pub fn Share.part_of(self, money: Money) -> Money {
   money / whole * @value + money % whole * @value / whole
 }
 
-pub fn Share.is_at_least(self) -> Bool { @value == @least }
+pub fn Share.is_least(self) -> Bool { @value == @least }
 
 pub fn Share.is_whole(self) -> Bool { @value == whole }
 

@@ -124,7 +124,7 @@ pub inline fn Steering.review(
 
   pace = Pace.of(@period, costs, ledger, curve, lead)
   (threshold_move, share_move) =
-    next_moves(latest, pace.verdict, @period.finding(), @share.is_at_least()) else return
+    next_moves(latest, pace.verdict, @period.finding(), @share.is_least()) else return
 
   match threshold_move {
     :raise => @threshold.raise()
