@@ -44,17 +44,20 @@ pub fn Steering.note_opportunity(
   ledger: Ledger,
   lead: Milliseconds,
 ) {
-  // A step up that passed this value would waste its part of the rate. A long window has nothing to
-  // waste, since it keeps its room until the threshold is down again.
-  is_marginal = ledger.window <= lead / 10 and @threshold.would_pass_if_raised(value)
-
   match outcome {
     :too_low(amount) => @period.note_too_low(amount, ledger)
     :below_floor => {}  // No threshold would have got it a bid.
     :limited => @period.note_limited(ledger)
-    :at_max_rate(amount) => @period.note_at_max_rate(amount, is_marginal, ledger)
-    :placed(amount) => @period.note_placed(amount, is_marginal, ledger)
+    :at_max_rate(amount) =>
+      @period.note_at_max_rate(amount, @is_marginal(value, ledger.window, lead), ledger)
+    :placed(amount) => @period.note_placed(amount, @is_marginal(value, ledger.window, lead), ledger)
   }
+}
+
+// Whether a step up would pass this value, and so waste its part of the rate. A long window has
+// nothing to waste, since it keeps its room until the threshold is down again.
+fn Steering.is_marginal(self, value: Money, window: Milliseconds, lead: Milliseconds) -> Bool {
+  window <= lead / 10 and @threshold.would_pass_if_raised(value)
 }
 
 // A step is at most a sixteenth and a unit.
