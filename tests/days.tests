@@ -1,4 +1,5 @@
-// Runs whole days against a simulated exchange, to test how well the pacer steers.
+// Runs whole days against a simulated exchange, with rivals and slow notices, to test how closely
+// spending follows the curve and how much value it wins.
 
 import random
 import ../pacer { Campaign, Pacer }
@@ -29,7 +30,7 @@ data Market {
   seconds_per_unit: Int = 4,
   value_scale: F64 = 1.0,
   max_notice_delay: Int = 60,
-  // The share of wins that are first reported as losses, and how much later their notices come.
+  // The fraction of wins that are first reported as losses, and how much later their notices come.
   late_wins: (F64, Int) = (0.0, 0),
   // No opportunities or notices arrive from the first time until the second.
   outage: (Int, Int) = (0, 0),
@@ -82,8 +83,8 @@ fn run_day(market: Market, least_share: Int = 0, starting_share: Int = 0) -> Rep
       price = if bid.amount >= rival { some(rival) } else { none }
       report.spent_by_second[second] += price else 0
       if price is not none { report.value_won += value }
-      (late_share, lateness) = market.late_wins
-      if price is not none and late_share > 0.0 and rng.chance(late_share) {
+      (late_fraction, lateness) = market.late_wins
+      if price is not none and late_fraction > 0.0 and rng.chance(late_fraction) {
         gave_up = second + 1 + rng.below(market.max_notice_delay)
         notices[gave_up].push(Notice { auction, price: none })
         notices[gave_up + lateness].push(Notice { auction, price })

@@ -1,4 +1,5 @@
-// Runs days of millions of offers, in which the traffic and the limits have room for the budget.
+// Tests that the budget gets used on real days of millions of offers, which need the built library.
+// A day that can be scaled down belongs in tests/spending.tests, under the same heading.
 #include "expect.hpp"
 
 constexpr int64_t minute = 60'000, hour = 60 * minute, day = 24 * hour;
@@ -43,6 +44,40 @@ struct Market {
   int64_t offers = 0, too_low = 0;
 };
 
+// Flat prices
+
+static void test_a_flat_price_under_a_short_window(int64_t rate, bool has_outage) {
+  pacer_Campaign campaign = usual_campaign();
+  campaign.budget = 864'000'000;
+  campaign.max_bid = campaign.window_ms = 1000;
+  campaign.max_per_window = rate;
+  Market market(campaign);
+  for (int64_t now = 0; now < day; now += 10) {
+    if (!has_outage || now < 9 * hour || now >= 18 * hour) market.offer(now, 1000);
+  }
+  EXPECT(market.percent_spent() >= 99);
+}
+
+// Spells and silences
+
+static void test_offers_in_one_minute_of_every_ten() {
+  Market market(usual_campaign());
+  for (int64_t start = 0; start < day; start += 10 * minute) {
+    if (start == 12 * hour) EXPECT(market.percent_spent() >= 48);
+    market.offer_ordinary(start, start + minute);
+  }
+  EXPECT(market.percent_spent() >= 98);
+  EXPECT(market.too_low * 2 >= market.offers);
+}
+
+static void test_offers_in_one_minute_of_every_twenty() {
+  Market market(usual_campaign());
+  for (int64_t start = 0; start < day; start += 20 * minute) market.offer_ordinary(start, start + minute);
+  EXPECT(market.percent_spent() >= 97);
+}
+
+// Closing time
+
 static pacer_Campaign office_hours(int64_t lead_ms) {
   static int64_t traffic[24] = {0, 0, 0, 0, 0, 0, 0, 0, 0, 1, 1, 1, 1, 1, 1, 1, 1};
   pacer_Campaign campaign = usual_campaign();
@@ -67,33 +102,7 @@ static void test_an_outage_is_made_up_by_closing_time() {
   EXPECT(market.percent_spent() >= 99);
 }
 
-static void test_a_flat_price_under_a_short_window(int64_t rate, bool has_outage) {
-  pacer_Campaign campaign = usual_campaign();
-  campaign.budget = 864'000'000;
-  campaign.max_bid = campaign.window_ms = 1000;
-  campaign.max_per_window = rate;
-  Market market(campaign);
-  for (int64_t now = 0; now < day; now += 10) {
-    if (!has_outage || now < 9 * hour || now >= 18 * hour) market.offer(now, 1000);
-  }
-  EXPECT(market.percent_spent() >= 99);
-}
-
-static void test_offers_in_one_minute_of_every_ten() {
-  Market market(usual_campaign());
-  for (int64_t start = 0; start < day; start += 10 * minute) {
-    if (start == 12 * hour) EXPECT(market.percent_spent() >= 48);
-    market.offer_ordinary(start, start + minute);
-  }
-  EXPECT(market.percent_spent() >= 98);
-  EXPECT(market.too_low * 2 >= market.offers);
-}
-
-static void test_offers_in_one_minute_of_every_twenty() {
-  Market market(usual_campaign());
-  for (int64_t start = 0; start < day; start += 20 * minute) market.offer_ordinary(start, start + minute);
-  EXPECT(market.percent_spent() >= 97);
-}
+// Floors
 
 static void test_passes_for_a_floor_between_spells(bool has_floors) {
   pacer_Campaign campaign = usual_campaign();
@@ -112,14 +121,14 @@ static void test_passes_for_a_floor_between_spells(bool has_floors) {
 }
 
 int main() {
-  test_a_top_up_is_spent_by_closing_time(15 * minute, 16 * hour + 45 * minute, 1'200'000'000);
-  test_a_top_up_is_spent_by_closing_time(hour, 16 * hour, 2'000'000'000);
-  test_an_outage_is_made_up_by_closing_time();
   test_a_flat_price_under_a_short_window(15'000, /*has_outage=*/false);
   test_a_flat_price_under_a_short_window(12'000, /*has_outage=*/false);
   test_a_flat_price_under_a_short_window(30'000, /*has_outage=*/true);
   test_offers_in_one_minute_of_every_ten();
   test_offers_in_one_minute_of_every_twenty();
+  test_a_top_up_is_spent_by_closing_time(15 * minute, 16 * hour + 45 * minute, 1'200'000'000);
+  test_a_top_up_is_spent_by_closing_time(hour, 16 * hour, 2'000'000'000);
+  test_an_outage_is_made_up_by_closing_time();
   test_passes_for_a_floor_between_spells(true);
   test_passes_for_a_floor_between_spells(false);
   std::puts("spending_test: passed");
