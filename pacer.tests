@@ -1,17 +1,6 @@
-// One unit is due each millisecond.
-const flat = Campaign {
-  budget: 1000,
-  max_bid: 50,
-  max_per_window: 200,
-  window_ms: 10,
-  starts_at_ms: 1000,
-  ends_at_ms: 2000,
-  traffic: [1],
-  lead_ms: 100,
-  starting_threshold: 1,
+import ./tests/calls/helpers {
+  bid, choosy, flat, halved, held, lowered, raised, roomy, with_shares,
 }
-
-fn bid(amount: Money, placed_at_ms: Milliseconds) -> Decision { :bid(Bid { amount, placed_at_ms }) }
 
 test "a bid is the value, up to the campaign's cap" {
   var pacer = Pacer.new(flat)
@@ -96,8 +85,6 @@ test "bad settings are refused by name" {
   expect Pacer.new(Campaign { ..flat, starting_threshold: 0 }) fails :threshold
 }
 
-const choosy = Campaign { ..flat, starting_threshold: 32 }
-
 test "a value has to reach the threshold" {
   var pacer = Pacer.new(choosy)
   expect pacer.offer(1, 31, 1000) == :pass(:low_value)
@@ -107,27 +94,27 @@ test "a value has to reach the threshold" {
 test "the threshold rises when bids outrun the curve" {
   var pacer = Pacer.new(choosy)
   _ = pacer.offer(1, 50, 1010)
-  expect pacer.current_threshold() == 35
+  expect pacer.current_threshold() == raised
 }
 
 test "the threshold falls when spending is behind and opportunities were passed" {
   var pacer = Pacer.new(choosy)
   _ = pacer.offer(1, 20, 1010)
-  expect pacer.current_threshold() == 29
+  expect pacer.current_threshold() == lowered
 }
 
 test "the threshold holds when a lower one would have bought nothing more" {
   var pacer = Pacer.new(choosy)
   _ = pacer.offer(1, 0, 1400)
   _ = pacer.offer(2, 40, 1500)
-  expect pacer.current_threshold() == 32
+  expect pacer.current_threshold() == held
 }
 
 test "the threshold rises when a limit turns opportunities away, even while behind" {
   var pacer = Pacer.new(Campaign { ..choosy, max_per_window: 50 })
   _ = pacer.offer(1, 50, 1500)
   expect pacer.offer(2, 50, 1501) == :pass(:at_max_rate)
-  expect pacer.current_threshold() == 35
+  expect pacer.current_threshold() == raised
 }
 
 test "the threshold rises when the curve or the budget turns an opportunity away" {
@@ -135,21 +122,21 @@ test "the threshold rises when the curve or the budget turns an opportunity away
   var pacer = Pacer.new(Campaign { ..choosy, budget: 50 })
   if reason is :out_of_budget { expect pacer.restore_bid(1, 50, now) }
   expect pacer.offer(2, 50, now + 1) == :pass(reason)
-  expect pacer.current_threshold() == 35
+  expect pacer.current_threshold() == raised
 }
 
 test "a bid that's too fast at midday is wanted when the day is about to end" {
-  (now, threshold) = each((1500, 31), (1990, 29))
+  (now, threshold) = each((1500, lowered + 2), (1990, lowered))  // A step from there is only 2.
   var pacer = Pacer.new(choosy)
   expect pacer.restore_bid(3, now - 1000 - 100, 1000)  // This is 100 short of what will be due.
   _ = pacer.offer(1, 1, now - 1)
-  expect pacer.current_threshold() == 29
+  expect pacer.current_threshold() == lowered
   _ = pacer.offer(2, 50, now)
   expect pacer.current_threshold() == threshold
 }
 
 test "an unanswered bid counts for what such bids have been costing" {
-  (price, threshold) = each((4, 29), (40, 35))
+  (price, threshold) = each((4, lowered), (40, raised))
   var pacer = Pacer.new(choosy)
   _ = pacer.offer(1, 40, 1000)
   _ = pacer.record_win(1, price)
@@ -167,7 +154,7 @@ test "a repeated win doesn't make bids look dearer" {
   // At 12 in 40, the open bid leaves spending behind. Counted twice, it would look ahead.
   _ = pacer.offer(2, 40, 1000)
   _ = pacer.offer(3, 20, 1030)
-  expect pacer.current_threshold() == 29
+  expect pacer.current_threshold() == lowered
 }
 
 test "a notice that isn't accepted leaves the whole pacer as it was" {
@@ -235,19 +222,6 @@ test "a refused restore doesn't let earlier bids out of their window" {
   expect pacer.restore_bid(3, 30, 1510)
 }
 
-// The whole budget may be committed at once, so only the cap and the rate hold bids back.
-const roomy = Campaign {
-  budget: 1000,
-  max_bid: 600,
-  max_per_window: 1000,
-  window_ms: 100,
-  starts_at_ms: 0,
-  ends_at_ms: 1_000_000,
-  traffic: [1],
-  lead_ms: 1_000_000,
-  starting_threshold: 1,
-}
-
 test "a bid is restored after the cap or the rate has been lowered" {
   var first = Pacer.new(roomy)
   expect first.offer(1, 600, 0) == bid(600, 0)
@@ -298,21 +272,22 @@ test "a late win counts toward the curve" {
   expect pacer.offer(3, 100, 0) == bid(100, 0)
 }
 
-fn Pacer.money(self) -> (Money, Money, Money, Money) {
-  totals = @totals()
-  (totals.spent, totals.reserved, totals.available, totals.overrun)
-}
-
 test "an overrun stops the bidding, and freed money pays it off first" {
   var pacer = Pacer.new(roomy)
   expect pacer.offer(1, 600, 0) == bid(600, 0) and pacer.record_loss(1) == :accepted
   expect pacer.offer(2, 600, 200) == bid(600, 200) and pacer.offer(3, 600, 400) == bid(400, 400)
-  expect pacer.record_win(1, 500) == :accepted and pacer.money() == (0, 1000, 0, 500)
+  expect pacer.record_win(1, 500) == :accepted
+  expect pacer.totals() == Totals { spent: 0, reserved: 1000, available: 0, overrun: 500 }
   expect pacer.offer(4, 50, 600) == :pass(:out_of_budget)
-  expect pacer.record_loss(3) == :accepted and pacer.money() == (400, 600, 0, 100)
+  expect pacer.record_loss(3) == :accepted
+  expect pacer.totals() == Totals { spent: 400, reserved: 600, available: 0, overrun: 100 }
 
-  (price, money) = each((300, (800, 0, 200, 0)), (600, (1000, 0, 0, 100)))
-  expect pacer.record_win(2, price) == :accepted and pacer.money() == money
+  (price, totals) = each(
+    (300, Totals { spent: 800, reserved: 0, available: 200, overrun: 0 }),
+    (600, Totals { spent: 1000, reserved: 0, available: 0, overrun: 100 }),
+  )
+  expect pacer.record_win(2, price) == :accepted
+  expect pacer.totals() == totals
   expect pacer.offer(4, 50, 700) == if price == 300 { bid(50, 700) } else { :pass(:out_of_budget) }
 }
 
@@ -322,7 +297,8 @@ test "a late win can't take the totals past the largest number" {
   expect pacer.offer(1, most, 0) == bid(most, 0) and pacer.record_loss(1) == :accepted
   expect pacer.offer(2, most, 0) == bid(most, 0)
   expect pacer.record_win(1, 1) == :bad_price
-  expect pacer.record_win(1, 0) == :accepted and pacer.money() == (0, most, 0, 0)
+  expect pacer.record_win(1, 0) == :accepted
+  expect pacer.totals() == Totals { spent: 0, reserved: most, available: 0, overrun: 0 }
 }
 
 test "a late win for a bid that has left the window doesn't count in the current one" {
@@ -357,7 +333,7 @@ test "passes for a floor don't raise the threshold, whether spending is ahead or
     expect pacer.offer_with_floor(2, 40, now, 41) == :pass(:below_floor)
   }
 
-  expect pacer.current_threshold() == 32
+  expect pacer.current_threshold() == held
 }
 
 test "a pass for a floor doesn't raise the threshold for the bid before it" {
@@ -395,12 +371,6 @@ test "once the expected traffic has ended, the threshold falls at each review un
   expect pacer.offer(2, 600, 611_112) == bid(600, 611_112) and pacer.current_threshold() == 87
 }
 
-fn with_shares(least_share: Int, starting_share: Int) -> Campaign {
-  Campaign { ..roomy, least_share, starting_share }
-}
-
-const halved = with_shares(5000, 5000)
-
 test "the share begins where the campaign says, and is the whole if it doesn't" {
   (least, starting, share) = each((0, 0, 10_000), (1, 1, 1), (2500, 7000, 7000))
   expect Pacer.new(with_shares(least, starting)).current_share() == share
@@ -418,10 +388,12 @@ test "bad shares are refused, after every other reason" {
 test "the value's share is what's bid and reserved, and the most that a win may cost" {
   var pacer = Pacer.new(halved)
   expect pacer.offer(1, 1, 0) == :pass(:below_floor)
-  expect pacer.offer(2, 801, 0) == bid(400, 0) and pacer.money() == (0, 400, 600, 0)
+  expect pacer.offer(2, 801, 0) == bid(400, 0)
+  expect pacer.totals() == Totals { spent: 0, reserved: 400, available: 600, overrun: 0 }
   expect pacer.record_win(2, 401) == :bad_price and pacer.record_loss(2) == :accepted
   expect pacer.record_win(2, 401) == :bad_price and pacer.record_win(2, 400) == :accepted
-  expect pacer.offer(3, 5000, 0) == bid(600, 0) and pacer.money() == (400, 600, 0, 0)
+  expect pacer.offer(3, 5000, 0) == bid(600, 0)
+  expect pacer.totals() == Totals { spent: 400, reserved: 600, available: 0, overrun: 0 }
   expect pacer.offer(1, 1, 0) == :pass(:out_of_budget)
 }
 
@@ -469,9 +441,11 @@ test "a restored bid keeps its amount under a lower share" {
 
   var second = Pacer.new(with_shares(1000, 1000))
   expect second.restore_bid(1, 500, 0)
-  expect second.current_share() == 1000 and second.money() == (0, 500, 500, 0)
+  expect second.current_share() == 1000
+  expect second.totals() == Totals { spent: 0, reserved: 500, available: 500, overrun: 0 }
   expect second.offer(2, 1000, 0) == bid(100, 0)
-  expect second.record_win(1, 500) == :accepted and second.money() == (500, 100, 400, 0)
+  expect second.record_win(1, 500) == :accepted
+  expect second.totals() == Totals { spent: 500, reserved: 100, available: 400, overrun: 0 }
 }
 
 test "an offer is decided at the share that it found, and then moves it if a review is due" {
@@ -483,10 +457,10 @@ test "an offer is decided at the share that it found, and then moves it if a rev
 }
 
 test "a long time without offers moves nothing, and the next offer takes one step" {
-  var pacer = Pacer.new(Campaign { ..with_shares(1000, 6400), starting_threshold: 32 })
+  var pacer = Pacer.new(Campaign { ..with_shares(1000, 6400), starting_threshold: held })
   expect pacer.offer(1, 0, 900_000) == :pass(:low_value) and pacer.current_share() == 6400
   expect pacer.offer(1, 100, 900_000) == bid(64, 900_000)
-  expect pacer.current_share() == 6801 and pacer.current_threshold() == 32
+  expect pacer.current_share() == 6801 and pacer.current_threshold() == held
 }
 
 test "a share that makes every bid 0, or puts it under its floor, rises until there are bids" {
@@ -501,8 +475,9 @@ test "a top-up can be bid at once, and setting it again adds nothing" {
   expect pacer.offer(1, 600, 0) == bid(600, 0) and pacer.offer(2, 600, 0) == bid(400, 0)
   expect pacer.offer(3, 300, 100) == :pass(:out_of_budget)
   expect pacer.set_budget(1500) and pacer.current_budget() == 1500
-  expect pacer.money() == (0, 1000, 500, 0)
-  expect pacer.set_budget(1500) and pacer.money() == (0, 1000, 500, 0)
+  expect pacer.totals() == Totals { spent: 0, reserved: 1000, available: 500, overrun: 0 }
+  expect pacer.set_budget(1500)
+  expect pacer.totals() == Totals { spent: 0, reserved: 1000, available: 500, overrun: 0 }
   expect pacer.offer(3, 300, 100) == bid(300, 100)
 }
 
@@ -510,18 +485,21 @@ test "after a cut, a bid is held to what's left of the new budget" {
   var pacer = Pacer.new(roomy)
   expect pacer.offer(1, 300, 0) == bid(300, 0) and pacer.record_win(1, 200) == :accepted
   expect pacer.offer(2, 100, 0) == bid(100, 0)
-  expect pacer.set_budget(450) and pacer.money() == (200, 100, 150, 0)
+  expect pacer.set_budget(450)
+  expect pacer.totals() == Totals { spent: 200, reserved: 100, available: 150, overrun: 0 }
   expect pacer.offer_with_floor(3, 500, 0, 151) == :pass(:below_floor)
   expect pacer.offer(3, 500, 0) == bid(150, 0)
   expect pacer.offer(4, 10, 0) == :pass(:out_of_budget)
-  expect pacer.record_loss(2) == :accepted and pacer.money() == (200, 150, 100, 0)
+  expect pacer.record_loss(2) == :accepted
+  expect pacer.totals() == Totals { spent: 200, reserved: 150, available: 100, overrun: 0 }
 }
 
 test "the curve follows the budget, and offers wait for it after a cut" {
   var pacer = Pacer.new(Campaign { ..roomy, lead_ms: 300_000 })
   expect pacer.offer(1, 400, 0) == :pass(:ahead_of_curve)
   expect pacer.set_budget(2000) and pacer.offer(1, 400, 0) == bid(400, 0)
-  expect pacer.set_budget(1000) and pacer.money() == (0, 400, 600, 0)
+  expect pacer.set_budget(1000)
+  expect pacer.totals() == Totals { spent: 0, reserved: 400, available: 600, overrun: 0 }
   expect pacer.offer(2, 100, 199_999) == :pass(:ahead_of_curve)
   expect pacer.offer(2, 100, 200_000) == bid(100, 200_000)
 }
@@ -537,14 +515,17 @@ fn with_overrun() -> Pacer {
   var pacer = Pacer.new(roomy)
   expect pacer.offer(1, 600, 0) == bid(600, 0) and pacer.record_loss(1) == :accepted
   expect pacer.offer(2, 600, 0) == bid(600, 0) and pacer.offer(3, 600, 0) == bid(400, 0)
-  expect pacer.record_win(1, 500) == :accepted and pacer.money() == (0, 1000, 0, 500)
+  expect pacer.record_win(1, 500) == :accepted
+  expect pacer.totals() == Totals { spent: 0, reserved: 1000, available: 0, overrun: 500 }
   pacer
 }
 
 test "a top-up pays off an overrun before any of it is available" {
   var pacer = with_overrun()
-  expect pacer.set_budget(1200) and pacer.money() == (200, 1000, 0, 300)
-  expect pacer.set_budget(1800) and pacer.money() == (500, 1000, 300, 0)
+  expect pacer.set_budget(1200)
+  expect pacer.totals() == Totals { spent: 200, reserved: 1000, available: 0, overrun: 300 }
+  expect pacer.set_budget(1800)
+  expect pacer.totals() == Totals { spent: 500, reserved: 1000, available: 300, overrun: 0 }
 }
 
 test "a campaign that began with no budget keeps its traffic, its threshold and its share" {
@@ -570,7 +551,8 @@ test "a cut can go down to what's spent and reserved, and a lower one changes no
   before = pacer
 
   expect not pacer.set_budget(each(299, 200, 99, 0, -1, Int.min_value())) and pacer == before
-  expect pacer.set_budget(300) and pacer.money() == (200, 100, 0, 0)
+  expect pacer.set_budget(300)
+  expect pacer.totals() == Totals { spent: 200, reserved: 100, available: 0, overrun: 0 }
   expect pacer.record_loss(2) == :accepted and pacer.set_budget(200)
 }
 
@@ -587,7 +569,8 @@ test "a late win is charged even if a cut has taken its money" {
   var pacer = Pacer.new(roomy)
   expect pacer.offer(1, 600, 0) == bid(600, 0) and pacer.record_loss(1) == :accepted
   expect pacer.set_budget(0)
-  expect pacer.record_win(1, 500) == :accepted and pacer.money() == (0, 0, 0, 500)
+  expect pacer.record_win(1, 500) == :accepted
+  expect pacer.totals() == Totals { spent: 0, reserved: 0, available: 0, overrun: 500 }
 }
 
 test "changes leave a pacer as if it had begun with the last one" (

@@ -1,10 +1,8 @@
+import ./tests/calls/helpers { held, lowered, raised }
+
 // One unit is due each millisecond, and a review is due after more than 100 of them.
 const day = 1_000_000
 const usual_lead = 18_000
-
-const lowered = 29
-const held = 32
-const raised = 35
 
 fn without_shares(now: Milliseconds, threshold: Money = held) -> Steering {
   share = Share.new(0, 0) else panic("two zeros are allowed")
