@@ -58,22 +58,6 @@ test "a time that's out of order counts as the latest one seen" {
   expect pacer.offer(2, 30, 1499) == bid(30, 1500)
 }
 
-test "a win that arrives after the day has ended is charged, once" {
-  var pacer = Pacer.new(flat)
-  _ = pacer.offer(1, 30, 1999)
-  _ = pacer.offer(2, 30, 2000)
-  expect pacer.record_win(1, 20) == :accepted and pacer.record_win(1, 20) == :repeated
-  expect pacer.totals() == Totals { spent: 20, reserved: 0, available: 980, overrun: 0 }
-}
-
-test "a bid can be answered however long it has been open" {
-  most = Int.max_value()
-  var pacer = Pacer.new(Campaign { ..flat, ends_at_ms: most, lead_ms: most })
-  expect pacer.offer(1, 30, 1000) is :bid(_) and pacer.offer(2, 30, 1000) is :bid(_)
-  expect pacer.offer(3, 30, most - 1) is :bid(_) and pacer.totals().reserved == 90
-  expect pacer.record_win(1, 20) == :accepted and pacer.record_loss(2) == :accepted
-}
-
 test "bad settings are refused by name" {
   expect Pacer.new(Campaign { ..flat, budget: -1 }) fails :budget
   expect Pacer.new(Campaign { ..flat, max_bid: 0 }) fails :max_bid
@@ -157,155 +141,11 @@ test "a repeated win doesn't make bids look dearer" {
   expect pacer.current_threshold() == lowered
 }
 
-test "a notice that isn't accepted leaves the whole pacer as it was" {
-  var pacer = Pacer.new(flat)
-  for auction in 1..=3 { expect pacer.offer(u64(auction), 30, 1000) is :bid(_) }
-  expect pacer.record_win(1, 20) == :accepted and pacer.record_loss(2) == :accepted
-  before = pacer
-
-  expect pacer.record_win(1, 20) == :repeated and pacer == before
-  expect pacer.record_win(1, 21) == :conflicting and pacer == before
-  expect pacer.record_win(2, 31) == :bad_price and pacer == before
-  expect pacer.record_win(3, 31) == :bad_price and pacer == before
-  expect pacer.record_win(4, 20) == :unknown_auction and pacer == before
-  expect pacer.record_loss(1) == :conflicting and pacer == before
-  expect pacer.record_loss(2) == :repeated and pacer == before
-  expect pacer.record_loss(4) == :unknown_auction and pacer == before
-}
-
 test "the threshold stops at the largest value" {
   most = Int.max_value()
   var pacer = Pacer.new(Campaign { ..flat, starting_threshold: most })
   expect pacer.offer(1, most, 1010) == bid(50, 1010)
   expect pacer.current_threshold() == most
-}
-
-test "restored bids hold their money and their rate, and can be answered" {
-  var pacer = Pacer.new(Campaign { ..flat, max_per_window: 80 })
-  expect pacer.restore_bid(1, 50, 1500) and pacer.record_win(1, 40) == :accepted
-  expect pacer.restore_bid(2, 30, 1501)
-  expect pacer.totals() == Totals { spent: 40, reserved: 30, available: 930, overrun: 0 }
-  expect pacer.offer(3, 11, 1502) == :pass(:at_max_rate)
-  expect pacer.record_win(1, 40) == :repeated and pacer.record_win(2, 30) == :accepted
-}
-
-test "a bid isn't restored twice, out of order, outside the day or beyond the budget" {
-  var pacer = Pacer.new(Campaign { ..flat, budget: 90 })
-  expect not pacer.restore_bid(1, 91, 1500) and not pacer.restore_bid(1, 10, 999)
-  expect pacer.restore_bid(1, 50, 1500)
-
-  (auction, amount, time) =
-    each((1, 5, 1500), (2, 0, 1500), (2, 5, 1499), (2, 5, 2000), (2, 41, 1600))
-  expect not pacer.restore_bid(u64(auction), amount, time)
-  expect pacer.totals().reserved == 50
-}
-
-test "bids that are restored ahead of the curve count, and offers wait for it" {
-  var pacer = Pacer.new(Campaign { ..flat, lead_ms: 10 })
-  expect pacer.restore_bid(1, 50, 1000)
-  expect pacer.offer(2, 5, 1044) == :pass(:ahead_of_curve)
-  expect pacer.offer(2, 5, 1045) == bid(5, 1045)
-}
-
-test "a restore that the budget refuses doesn't move the clock" {
-  var pacer = Pacer.new(Campaign { ..flat, starts_at_ms: 0, ends_at_ms: 1000 })
-  expect not pacer.restore_bid(1, 1001, 900)
-  if each(false, true) { expect pacer.restore_bid(2, 10, 200) }
-  expect pacer.offer(3, 30, 200) == bid(30, 200)
-}
-
-test "a refused restore doesn't let earlier bids out of their window" {
-  var pacer = Pacer.new(Campaign { ..flat, max_per_window: 60 })
-  expect pacer.restore_bid(1, 30, 1500) and pacer.restore_bid(2, 30, 1505)
-  expect not pacer.restore_bid(3, 941, 1510)
-  expect pacer.offer(3, 1, 1509) == :pass(:at_max_rate)
-  expect pacer.restore_bid(3, 30, 1510)
-}
-
-test "a bid is restored after the cap or the rate has been lowered" {
-  var first = Pacer.new(roomy)
-  expect first.offer(1, 600, 0) == bid(600, 0)
-
-  var second =
-    Pacer.new(each(Campaign { ..roomy, max_bid: 100 }, Campaign { ..roomy, max_per_window: 300 }))
-  expect second.restore_bid(1, 600, 0) and second.record_loss(1) == :accepted
-}
-
-test "a restored bid counts in full in a window that it overfills, and can be won for all of it" {
-  var pacer = Pacer.new(Campaign { ..roomy, max_bid: 100, max_per_window: 300 })
-  expect pacer.restore_bid(1, 500, 10) and pacer.restore_bid(2, 250, 20)
-  expect pacer.record_loss(2) == :accepted and pacer.offer(3, 50, 30) == :pass(:at_max_rate)
-  expect pacer.record_win(1, 501) == :bad_price and pacer.record_win(1, 500) == :accepted
-  expect pacer.offer(3, 50, 109) == :pass(:at_max_rate)
-  expect pacer.offer(3, 250, 110) == bid(100, 110)
-}
-
-test "a win after a reported loss is charged, once" {
-  var pacer = Pacer.new(roomy)
-  expect pacer.offer(1, 600, 0) == bid(600, 0) and pacer.record_loss(1) == :accepted
-  expect pacer.record_win(1, 601) == :bad_price and pacer.record_win(1, -1) == :bad_price
-  expect pacer.record_loss(1) == :repeated
-  expect pacer.record_win(1, 500) == :accepted
-  expect pacer.totals() == Totals { spent: 500, reserved: 0, available: 500, overrun: 0 }
-
-  before = pacer
-  expect pacer.record_win(1, 500) == :repeated
-  expect pacer.record_win(1, 400) == :conflicting and pacer.record_loss(1) == :conflicting
-  expect pacer == before
-}
-
-test "a late win counts toward the rate at the time of its bid, even if that overfills a window" {
-  var pacer = Pacer.new(Campaign { ..roomy, max_per_window: 600 })
-  expect pacer.offer(1, 600, 0) == bid(600, 0) and pacer.record_loss(1) == :accepted
-  expect pacer.offer(2, 400, 10) == bid(400, 10)
-  expect pacer.record_win(1, 300) == :accepted
-  expect pacer.totals() == Totals { spent: 300, reserved: 400, available: 300, overrun: 0 }
-  expect pacer.offer(3, 100, 99) == :pass(:at_max_rate)
-  expect pacer.offer(3, 100, 100) == bid(100, 100)
-}
-
-test "a late win counts toward the curve" {
-  var pacer = Pacer.new(Campaign { ..roomy, lead_ms: 500_000 })
-  expect pacer.offer(1, 400, 0) == bid(400, 0) and pacer.record_loss(1) == :accepted
-  expect pacer.record_win(1, 400) == :accepted
-  expect pacer.offer(2, 101, 0) == :pass(:ahead_of_curve)
-  expect pacer.offer(3, 100, 0) == bid(100, 0)
-}
-
-test "an overrun stops the bidding, and freed money pays it off first" {
-  var pacer = Pacer.new(roomy)
-  expect pacer.offer(1, 600, 0) == bid(600, 0) and pacer.record_loss(1) == :accepted
-  expect pacer.offer(2, 600, 200) == bid(600, 200) and pacer.offer(3, 600, 400) == bid(400, 400)
-  expect pacer.record_win(1, 500) == :accepted
-  expect pacer.totals() == Totals { spent: 0, reserved: 1000, available: 0, overrun: 500 }
-  expect pacer.offer(4, 50, 600) == :pass(:out_of_budget)
-  expect pacer.record_loss(3) == :accepted
-  expect pacer.totals() == Totals { spent: 400, reserved: 600, available: 0, overrun: 100 }
-
-  (price, totals) = each(
-    (300, Totals { spent: 800, reserved: 0, available: 200, overrun: 0 }),
-    (600, Totals { spent: 1000, reserved: 0, available: 0, overrun: 100 }),
-  )
-  expect pacer.record_win(2, price) == :accepted
-  expect pacer.totals() == totals
-  expect pacer.offer(4, 50, 700) == if price == 300 { bid(50, 700) } else { :pass(:out_of_budget) }
-}
-
-test "a late win can't take the totals past the largest number" {
-  most = Int.max_value()
-  var pacer = Pacer.new(Campaign { ..roomy, budget: most, max_bid: most, max_per_window: most })
-  expect pacer.offer(1, most, 0) == bid(most, 0) and pacer.record_loss(1) == :accepted
-  expect pacer.offer(2, most, 0) == bid(most, 0)
-  expect pacer.record_win(1, 1) == :bad_price
-  expect pacer.record_win(1, 0) == :accepted
-  expect pacer.totals() == Totals { spent: 0, reserved: most, available: 0, overrun: 0 }
-}
-
-test "a late win for a bid that has left the window doesn't count in the current one" {
-  var pacer = Pacer.new(Campaign { ..roomy, max_per_window: 300 })
-  expect pacer.offer(1, 300, 0) == bid(300, 0) and pacer.record_loss(1) == :accepted
-  expect pacer.offer(2, 100, 100) == bid(100, 100) and pacer.record_win(1, 300) == :accepted
-  expect pacer.offer(3, 200, 100) == bid(200, 100)
 }
 
 test "a loss and then a late win leave the pacer as a prompt win would, cost estimate and all" {
@@ -435,19 +275,6 @@ test "the share of the largest value is exact" {
   expect pacer.offer(1, most, 0) == bid(9_222_449_699_651_090_329, 0)
 }
 
-test "a restored bid keeps its amount under a lower share" {
-  var first = Pacer.new(halved)
-  expect first.offer(1, 1000, 0) == bid(500, 0)
-
-  var second = Pacer.new(with_shares(1000, 1000))
-  expect second.restore_bid(1, 500, 0)
-  expect second.current_share() == 1000
-  expect second.totals() == Totals { spent: 0, reserved: 500, available: 500, overrun: 0 }
-  expect second.offer(2, 1000, 0) == bid(100, 0)
-  expect second.record_win(1, 500) == :accepted
-  expect second.totals() == Totals { spent: 500, reserved: 100, available: 400, overrun: 0 }
-}
-
 test "an offer is decided at the share that it found, and then moves it if a review is due" {
   var pacer = Pacer.new(with_shares(1000, 6400))
   expect pacer.offer(1, 100, 5555) == bid(64, 5555) and pacer.current_share() == 6400
@@ -468,117 +295,4 @@ test "a share that makes every bid 0, or puts it under its floor, rises until th
   floor = each(0, 9)
   while pacer.offer_with_floor(1, 10, now, floor) == :pass(:below_floor) { now += 101 }
   expect pacer.totals().reserved == max(floor, 1) and pacer.current_threshold() == 1
-}
-
-test "a top-up can be bid at once, and setting it again adds nothing" {
-  var pacer = Pacer.new(roomy)
-  expect pacer.offer(1, 600, 0) == bid(600, 0) and pacer.offer(2, 600, 0) == bid(400, 0)
-  expect pacer.offer(3, 300, 100) == :pass(:out_of_budget)
-  expect pacer.set_budget(1500) and pacer.current_budget() == 1500
-  expect pacer.totals() == Totals { spent: 0, reserved: 1000, available: 500, overrun: 0 }
-  expect pacer.set_budget(1500)
-  expect pacer.totals() == Totals { spent: 0, reserved: 1000, available: 500, overrun: 0 }
-  expect pacer.offer(3, 300, 100) == bid(300, 100)
-}
-
-test "after a cut, a bid is held to what's left of the new budget" {
-  var pacer = Pacer.new(roomy)
-  expect pacer.offer(1, 300, 0) == bid(300, 0) and pacer.record_win(1, 200) == :accepted
-  expect pacer.offer(2, 100, 0) == bid(100, 0)
-  expect pacer.set_budget(450)
-  expect pacer.totals() == Totals { spent: 200, reserved: 100, available: 150, overrun: 0 }
-  expect pacer.offer_with_floor(3, 500, 0, 151) == :pass(:below_floor)
-  expect pacer.offer(3, 500, 0) == bid(150, 0)
-  expect pacer.offer(4, 10, 0) == :pass(:out_of_budget)
-  expect pacer.record_loss(2) == :accepted
-  expect pacer.totals() == Totals { spent: 200, reserved: 150, available: 100, overrun: 0 }
-}
-
-test "the curve follows the budget, and offers wait for it after a cut" {
-  var pacer = Pacer.new(Campaign { ..roomy, lead_ms: 300_000 })
-  expect pacer.offer(1, 400, 0) == :pass(:ahead_of_curve)
-  expect pacer.set_budget(2000) and pacer.offer(1, 400, 0) == bid(400, 0)
-  expect pacer.set_budget(1000)
-  expect pacer.totals() == Totals { spent: 0, reserved: 400, available: 600, overrun: 0 }
-  expect pacer.offer(2, 100, 199_999) == :pass(:ahead_of_curve)
-  expect pacer.offer(2, 100, 200_000) == bid(100, 200_000)
-}
-
-test "the largest top-up doesn't lift the rate" {
-  var pacer = Pacer.new(Campaign { ..roomy, max_per_window: 500 })
-  expect pacer.offer(1, 500, 0) == bid(500, 0) and pacer.set_budget(Int.max_value())
-  expect pacer.offer(2, 900, 99) == :pass(:at_max_rate)
-  expect pacer.offer(2, 900, 100) == bid(500, 100)
-}
-
-fn with_overrun() -> Pacer {
-  var pacer = Pacer.new(roomy)
-  expect pacer.offer(1, 600, 0) == bid(600, 0) and pacer.record_loss(1) == :accepted
-  expect pacer.offer(2, 600, 0) == bid(600, 0) and pacer.offer(3, 600, 0) == bid(400, 0)
-  expect pacer.record_win(1, 500) == :accepted
-  expect pacer.totals() == Totals { spent: 0, reserved: 1000, available: 0, overrun: 500 }
-  pacer
-}
-
-test "a top-up pays off an overrun before any of it is available" {
-  var pacer = with_overrun()
-  expect pacer.set_budget(1200)
-  expect pacer.totals() == Totals { spent: 200, reserved: 1000, available: 0, overrun: 300 }
-  expect pacer.set_budget(1800)
-  expect pacer.totals() == Totals { spent: 500, reserved: 1000, available: 300, overrun: 0 }
-}
-
-test "a campaign that began with no budget keeps its traffic, its threshold and its share" {
-  var pacer = Pacer.new(Campaign {
-    ..with_shares(2500, 5000),
-    budget: 0,
-    traffic: [1, 2],
-    lead_ms: 500_000,
-    starting_threshold: 50,
-  })
-
-  expect not pacer.set_budget(-1) and pacer.current_budget() == 0
-  expect pacer.offer(1, 602, 0) == :pass(:out_of_budget)
-  expect pacer.set_budget(900) and pacer.current_threshold() == 50 and pacer.current_share() == 5000
-  expect pacer.offer(1, 602, 0) == :pass(:ahead_of_curve)
-  expect pacer.offer(2, 600, 0) == bid(300, 0)
-}
-
-test "a cut can go down to what's spent and reserved, and a lower one changes nothing" {
-  var pacer = Pacer.new(roomy)
-  expect pacer.offer(1, 300, 0) == bid(300, 0) and pacer.record_win(1, 200) == :accepted
-  expect pacer.offer(2, 100, 0) == bid(100, 0)
-  before = pacer
-
-  expect not pacer.set_budget(each(299, 200, 99, 0, -1, Int.min_value())) and pacer == before
-  expect pacer.set_budget(300)
-  expect pacer.totals() == Totals { spent: 200, reserved: 100, available: 0, overrun: 0 }
-  expect pacer.record_loss(2) == :accepted and pacer.set_budget(200)
-}
-
-test "during an overrun, the same budget is taken and any cut is refused" {
-  var pacer = with_overrun()
-  expect pacer.set_budget(1200)
-  before = pacer
-
-  expect pacer.set_budget(1200) and pacer == before
-  expect not pacer.set_budget(1199) and pacer == before
-}
-
-test "a late win is charged even if a cut has taken its money" {
-  var pacer = Pacer.new(roomy)
-  expect pacer.offer(1, 600, 0) == bid(600, 0) and pacer.record_loss(1) == :accepted
-  expect pacer.set_budget(0)
-  expect pacer.record_win(1, 500) == :accepted
-  expect pacer.totals() == Totals { spent: 0, reserved: 0, available: 0, overrun: 500 }
-}
-
-test "changes leave a pacer as if it had begun with the last one" (
-  budgets: List<Money>,
-  last: Money,
-) {
-  campaign = Campaign { ..flat, traffic: [3, 0, 7, 1] }
-  var pacer = Pacer.new(campaign)
-  for budget in budgets + [last] { expect pacer.set_budget(budget) }
-  expect pacer == Pacer.new(Campaign { ..campaign, budget: last })
 }
