@@ -7,15 +7,15 @@ stet build --lib c pacer.stet -o dist/c
 compile() {
   name=$1
   shift
-  c++ -std=c++20 -O2 -Wall -Wextra -Werror -Idist/c "hosts/cpp/$name.cpp" "$@" dist/c/libpacer.a -pthread -o "dist/$name"
+  c++ -std=c++20 -O2 -Wall -Wextra -Werror -Idist/c -Ihosts/cpp "hosts/cpp/$name.cpp" "$@" dist/c/libpacer.a -pthread -o "dist/${name#tests/}"
 }
 
 # The tests count allocations, which takes pacer_rt.c.
 cc -O2 -c dist/c/pacer_rt.c -o dist/pacer_rt.o
-compile bidder_test dist/pacer_rt.o
+compile tests/bidder_test dist/pacer_rt.o
 dist/bidder_test
 
-compile spending_test
+compile tests/spending_test
 dist/spending_test
 
 # A day of 50 million opportunities has to keep every rule, and spend 99.9% of the budget.

@@ -7,13 +7,13 @@ out=dist/modules
 stet build --lib c pacer.stet -o $out
 
 # Without -fno-gnu-unique, a plugin that's closed may never really be unloaded.
-compile="c++ -std=c++20 -Wall -Wextra -Werror -fno-gnu-unique -pthread"
+compile="c++ -std=c++20 -Wall -Wextra -Werror -fno-gnu-unique -pthread -Ihosts/cpp"
 
 run_with() {
   for name in library plugin; do
-    $compile -fPIC -shared -DNAME=$name hosts/cpp/test_module.cpp "$@" -o $out/$name.so
+    $compile -fPIC -shared -DNAME=$name hosts/cpp/tests/test_module.cpp "$@" -o $out/$name.so
   done
-  $compile hosts/cpp/modules_test.cpp $out/library.so "$@" -o $out/modules_test
+  $compile hosts/cpp/tests/modules_test.cpp $out/library.so "$@" -o $out/modules_test
   $out/modules_test $out/plugin.so
 }
 

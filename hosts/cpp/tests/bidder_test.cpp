@@ -12,34 +12,7 @@
 #include <random>
 #include <thread>
 
-#include "expect.hpp"
-
-// One unit is due each millisecond.
-static pacer_Campaign flat_campaign() {
-  static int64_t traffic[] = {1};
-  return {.budget = 100'000,
-          .max_bid = 50,
-          .max_per_window = 200,
-          .window_ms = 10,
-          .starts_at_ms = 0,
-          .ends_at_ms = 100'000,
-          .traffic = {traffic, 1, 0},
-          .lead_ms = 100,
-          .starting_threshold = 1,
-          .expected_bids = 100,
-          .least_share = 0,
-          .starting_share = 0};
-}
-
-// The whole budget may be committed at once, so only the cap and the rate hold bids back.
-static pacer_Campaign roomy_campaign() {
-  pacer_Campaign campaign = flat_campaign();
-  campaign.budget = campaign.max_per_window = 1000;
-  campaign.max_bid = 600;
-  campaign.window_ms = 100;
-  campaign.ends_at_ms = campaign.lead_ms = 1'000'000;
-  return campaign;
-}
+#include "helpers.hpp"
 
 static bool throws(const std::function<void()> &call) {
   try {
@@ -50,24 +23,10 @@ static bool throws(const std::function<void()> &call) {
   }
 }
 
-static bool has_totals(const Bidder &bidder, int64_t spent, int64_t reserved, int64_t overrun = 0) {
-  pacer_Totals totals = bidder.totals();
-  return totals.spent == spent && totals.reserved == reserved && totals.overrun == overrun;
-}
-
 // Whether an opportunity gets a bid of its whole value, and a win at that price is accepted.
 static bool bids_and_wins(Bidder &bidder, uint64_t auction, int64_t value, int64_t now_ms) {
   return is_bid(bidder.offer(auction, value, now_ms), value) &&
          bidder.record_win(auction, value) == pacer_Receipt_accepted;
-}
-
-static std::string refusal(const pacer_Campaign &campaign, std::vector<JournalEntry> history = {}) {
-  try {
-    Bidder bidder(campaign, nullptr, history);
-    return "";
-  } catch (const std::invalid_argument &error) {
-    return error.what();
-  }
 }
 
 static void test_bids_and_late_notices() {
@@ -88,7 +47,7 @@ static void test_bids_and_late_notices() {
 
 static void test_a_bid_under_its_floor_isnt_placed_or_journaled() {
   std::vector<JournalEntry> journal;
-  Bidder bidder(flat_campaign(), [&](const JournalEntry &entry) { journal.push_back(entry); });
+  Bidder bidder(flat_campaign(), save_to(journal));
   EXPECT(is_pass(bidder.offer(1, 30, 0, 31), pacer_Pass_below_floor) && journal.empty());
   EXPECT(is_bid(bidder.offer(1, 30, 0, 30), 30) && journal.size() == 1);
 }
@@ -154,7 +113,7 @@ static void test_a_history_that_doesnt_fit_is_refused() {
 // With the caller's own time, an offer that came out of order would stop the next restart.
 static void test_the_journal_has_the_time_that_a_bid_was_counted_at() {
   std::vector<JournalEntry> journal;
-  Bidder bidder(flat_campaign(), [&](const JournalEntry &entry) { journal.push_back(entry); });
+  Bidder bidder(flat_campaign(), save_to(journal));
   EXPECT(is_bid(bidder.offer(1, 30, 500), 30) && is_bid(bidder.offer(2, 99, 499), 50));
   EXPECT(journal.size() == 2 && journal[1].placed_at_ms == 500);
   EXPECT(has_totals(Bidder(flat_campaign(), nullptr, journal), 0, 80));
@@ -221,28 +180,24 @@ static void test_the_journal_has_every_answer_whichever_write_fails() {
     });
 
     std::vector<JournalEntry> told[4];
-    std::vector<std::thread> threads;
-    for (unsigned i = 0; i < std::size(told); i++) {
-      threads.emplace_back([&, i] {
-        std::mt19937 rng(seed * std::size(told) + i);
-        for (int64_t now = 5000; now < 5100; now++) {
-          throws([&] {
-            uint64_t auction = rng() % 30;
-            if (rng() % 2 == 0) {
-              if (is_bid(bidder.offer(auction, 50, now), 50)) told[i].push_back({bid, auction});
-              return;
-            }
+    run_at_once(std::size(told), [&](size_t i) {
+      std::mt19937 rng(seed * std::size(told) + i);
+      for (int64_t now = 5000; now < 5100; now++) {
+        throws([&] {
+          uint64_t auction = rng() % 30;
+          if (rng() % 2 == 0) {
+            if (is_bid(bidder.offer(auction, 50, now), 50)) told[i].push_back({bid, auction});
+            return;
+          }
 
-            bool is_win = rng() % 2 == 0;
-            pacer_Receipt receipt = is_win ? bidder.record_win(auction, 20) : bidder.record_loss(auction);
-            if (receipt == pacer_Receipt_accepted || receipt == pacer_Receipt_repeated) {
-              told[i].push_back({is_win ? win : loss, auction});
-            }
-          });
-        }
-      });
-    }
-    for (std::thread &thread : threads) thread.join();
+          bool is_win = rng() % 2 == 0;
+          pacer_Receipt receipt = is_win ? bidder.record_win(auction, 20) : bidder.record_loss(auction);
+          if (receipt == pacer_Receipt_accepted || receipt == pacer_Receipt_repeated) {
+            told[i].push_back({is_win ? win : loss, auction});
+          }
+        });
+      }
+    });
 
     EXPECT(writes > failing_write);
     EXPECT(refusal(flat_campaign(), journal) == "");
@@ -268,7 +223,7 @@ static void test_the_journal_has_every_answer_whichever_write_fails() {
 static void test_a_restart_keeps_the_books_and_the_rate() {
   std::vector<JournalEntry> journal;
   {
-    Bidder first(flat_campaign(), [&](const JournalEntry &entry) { journal.push_back(entry); });
+    Bidder first(flat_campaign(), save_to(journal));
     for (uint64_t auction = 0; auction < 4; auction++) first.offer(auction, 50, 50'000);
     first.record_win(0, 40);
     first.record_loss(1);
@@ -283,7 +238,7 @@ static void test_a_restart_keeps_the_books_and_the_rate() {
 
 static void test_a_restart_under_a_lower_cap_and_rate() {
   std::vector<JournalEntry> journal;
-  Bidder first(roomy_campaign(), [&](const JournalEntry &entry) { journal.push_back(entry); });
+  Bidder first(roomy_campaign(), save_to(journal));
   EXPECT(is_bid(first.offer(1, 600, 0), 600) && first.record_loss(1) == pacer_Receipt_accepted);
   EXPECT(is_bid(first.offer(2, 500, 10), 500));
 
@@ -307,7 +262,7 @@ static void test_a_restart_under_a_lower_share() {
   pacer_Campaign campaign = roomy_campaign();
   campaign.least_share = campaign.starting_share = 5000;
   std::vector<JournalEntry> journal;
-  Bidder first(campaign, [&](const JournalEntry &entry) { journal.push_back(entry); });
+  Bidder first(campaign, save_to(journal));
   EXPECT(is_bid(first.offer(1, 1000, 0), 500));
 
   campaign.least_share = campaign.starting_share = 1000;
@@ -321,7 +276,7 @@ static void test_a_restart_under_a_lower_share() {
 static void test_a_restart_keeps_late_wins_and_the_overrun() {
   for (int64_t price : {300, 600}) {
     std::vector<JournalEntry> journal;
-    Bidder bidder(roomy_campaign(), [&](const JournalEntry &entry) { journal.push_back(entry); });
+    Bidder bidder(roomy_campaign(), save_to(journal));
     auto both_have = [&](int64_t spent, int64_t reserved, int64_t available, int64_t overrun) {
       Bidder restarted(roomy_campaign(), nullptr, journal);
       return has_totals(bidder, spent, reserved, overrun) && bidder.totals().available == available &&
@@ -341,7 +296,7 @@ static void test_a_restart_keeps_late_wins_and_the_overrun() {
 
 static void test_a_restart_takes_the_budgets_in_their_turn() {
   std::vector<JournalEntry> journal;
-  Bidder first(roomy_campaign(), [&](const JournalEntry &entry) { journal.push_back(entry); });
+  Bidder first(roomy_campaign(), save_to(journal));
   EXPECT(first.set_budget(2000));
   for (uint64_t auction : {0, 1, 2}) EXPECT(is_bid(first.offer(auction, 600, auction * 100), 600));
   EXPECT(first.record_loss(0) == pacer_Receipt_accepted && first.record_loss(1) == pacer_Receipt_accepted);
@@ -369,12 +324,12 @@ static void test_a_restart_keeps_a_top_up_that_left_an_overrun() {
 
 static void test_a_restart_under_a_higher_budget_isnt_journaled() {
   std::vector<JournalEntry> journal;
-  Bidder first(roomy_campaign(), [&](const JournalEntry &entry) { journal.push_back(entry); });
+  Bidder first(roomy_campaign(), save_to(journal));
   EXPECT(bids_and_wins(first, 1, 300, 0));
 
   pacer_Campaign richer = roomy_campaign();
   richer.budget = 2000;
-  Bidder second(richer, [&](const JournalEntry &entry) { journal.push_back(entry); }, journal);
+  Bidder second(richer, save_to(journal), journal);
   EXPECT(bids_and_wins(second, 2, 600, 100) && bids_and_wins(second, 3, 600, 200));
 
   EXPECT(has_totals(Bidder(richer, nullptr, journal), 1500, 0));
@@ -383,7 +338,7 @@ static void test_a_restart_under_a_higher_budget_isnt_journaled() {
 
 static void test_a_journaled_budget_undoes_a_restart_under_a_lower_one() {
   std::vector<JournalEntry> journal;
-  Bidder first(roomy_campaign(), [&](const JournalEntry &entry) { journal.push_back(entry); });
+  Bidder first(roomy_campaign(), save_to(journal));
   EXPECT(bids_and_wins(first, 1, 300, 0));
 
   pacer_Campaign poorer = roomy_campaign();
@@ -400,7 +355,7 @@ static void test_a_restart_keeps_a_jump_in_the_time() {
   pacer_Campaign campaign = roomy_campaign();
   campaign.budget = 10'000;
   std::vector<JournalEntry> journal;
-  Bidder first(campaign, [&](const JournalEntry &entry) { journal.push_back(entry); });
+  Bidder first(campaign, save_to(journal));
   EXPECT(is_bid(first.offer(1, 600, 999'999), 600));
   pacer_Decision earlier = first.offer(2, 400, 1);
   EXPECT(is_bid(earlier, 400) && earlier.bid.placed_at_ms == 999'999);
@@ -439,29 +394,23 @@ static void test_threads_change_the_budget_while_others_bid() {
   pacer_Campaign campaign = roomy_campaign();
   campaign.max_per_window = INT64_MAX;
   std::vector<JournalEntry> journal;
-  Bidder bidder(campaign, [&](const JournalEntry &entry) { journal.push_back(entry); });
+  Bidder bidder(campaign, save_to(journal));
 
   constexpr uint64_t thread_count = 8;
   std::atomic<int64_t> bill = 0, changes = 0;
-  std::latch start(thread_count);
-  std::vector<std::thread> threads;
-  for (uint64_t i = 0; i < thread_count; i++) {
-    threads.emplace_back([&, i] {
-      start.arrive_and_wait();
-      for (uint64_t auction = i; auction < 80'000; auction += thread_count) {
-        changes += bidder.set_budget(bidder.budget() + 50);
-        pacer_Decision decision = bidder.offer(auction, 30, 0);
-        pacer_Totals totals = bidder.totals();
-        EXPECT(totals.overrun == 0);
-        changes += bidder.set_budget(totals.spent + totals.reserved);
-        if (decision.kind != pacer_Decision_bid) continue;
+  run_at_once(thread_count, [&](size_t i) {
+    for (uint64_t auction = i; auction < 80'000; auction += thread_count) {
+      changes += bidder.set_budget(bidder.budget() + 50);
+      pacer_Decision decision = bidder.offer(auction, 30, 0);
+      pacer_Totals totals = bidder.totals();
+      EXPECT(totals.overrun == 0);
+      changes += bidder.set_budget(totals.spent + totals.reserved);
+      if (decision.kind != pacer_Decision_bid) continue;
 
-        EXPECT(bidder.record_win(auction, decision.bid.amount) == pacer_Receipt_accepted);
-        bill += decision.bid.amount;
-      }
-    });
-  }
-  for (std::thread &thread : threads) thread.join();
+      EXPECT(bidder.record_win(auction, decision.bid.amount) == pacer_Receipt_accepted);
+      bill += decision.bid.amount;
+    }
+  });
 
   EXPECT(bill > campaign.budget && bill <= bidder.budget() && has_totals(bidder, bill, 0));
   EXPECT(std::ranges::count(journal, JournalEntry::Kind::budget, &JournalEntry::kind) == changes);
@@ -474,19 +423,15 @@ static void test_threads_share_one_budget() {
   pacer_Campaign campaign = flat_campaign();
   campaign.max_per_window = campaign.budget;
   std::vector<JournalEntry> journal;
-  Bidder bidder(campaign, [&](const JournalEntry &entry) { journal.push_back(entry); });
+  Bidder bidder(campaign, save_to(journal));
 
   std::atomic<int> bids = 0, charges = 0;
-  std::vector<std::thread> threads;
-  for (int i = 0; i < 8; i++) {
-    threads.emplace_back([&] {
-      for (uint64_t auction = 0; auction < 30'000; auction++) {
-        if (is_bid(bidder.offer(auction, 5, 99'999), 5)) bids++;
-        if (bidder.record_win(auction, 5) == pacer_Receipt_accepted) charges++;
-      }
-    });
-  }
-  for (std::thread &thread : threads) thread.join();
+  run_at_once(8, [&](size_t) {
+    for (uint64_t auction = 0; auction < 30'000; auction++) {
+      if (is_bid(bidder.offer(auction, 5, 99'999), 5)) bids++;
+      if (bidder.record_win(auction, 5) == pacer_Receipt_accepted) charges++;
+    }
+  });
 
   EXPECT(bids == 20'000 && charges == 20'000);
   EXPECT(has_totals(bidder, 100'000, 0));
@@ -501,37 +446,31 @@ static void test_threads_bid_answer_and_read_at_once() {
   campaign.max_per_window = 500;
   campaign.lead_ms = campaign.ends_at_ms;
   std::vector<JournalEntry> journal;
-  Bidder bidder(campaign, [&](const JournalEntry &entry) { journal.push_back(entry); });
+  Bidder bidder(campaign, save_to(journal));
 
   constexpr int thread_count = 8;
   std::atomic<int> bids = 0, wins = 0, losses = 0;
-  std::latch start(thread_count);
-  std::vector<std::thread> threads;
-  for (int i = 0; i < thread_count; i++) {
-    threads.emplace_back([&, i] {
-      int64_t spent = 0, threshold = 1;
-      start.arrive_and_wait();
-      for (uint64_t auction = 0; auction < 30'000; auction++) {
-        if (is_bid(bidder.offer(auction, INT64_MAX, auction), 50)) bids++;
-        if (auction % 3 == 0 || (auction % 3 == 1 && i % 2 == 0)) {
-          if (bidder.record_win(auction, 40) == pacer_Receipt_accepted) wins++;
-        } else {
-          if (bidder.record_loss(auction) == pacer_Receipt_accepted) losses++;
-        }
-
-        // No thread goes on until its auction is answered, so at most one bid is ever open.
-        pacer_Totals totals = bidder.totals();
-        EXPECT(totals.reserved == 0 || totals.reserved == 50);
-        EXPECT(totals.spent + totals.reserved + totals.available == campaign.budget);
-        EXPECT(std::exchange(spent, totals.spent) <= totals.spent);
-
-        // No value is too low, so the threshold has no reason to fall.
-        int64_t latest = bidder.threshold();
-        EXPECT(std::exchange(threshold, latest) <= latest);
+  run_at_once(thread_count, [&](size_t i) {
+    int64_t spent = 0, threshold = 1;
+    for (uint64_t auction = 0; auction < 30'000; auction++) {
+      if (is_bid(bidder.offer(auction, INT64_MAX, auction), 50)) bids++;
+      if (auction % 3 == 0 || (auction % 3 == 1 && i % 2 == 0)) {
+        if (bidder.record_win(auction, 40) == pacer_Receipt_accepted) wins++;
+      } else {
+        if (bidder.record_loss(auction) == pacer_Receipt_accepted) losses++;
       }
-    });
-  }
-  for (std::thread &thread : threads) thread.join();
+
+      // No thread goes on until its auction is answered, so at most one bid is ever open.
+      pacer_Totals totals = bidder.totals();
+      EXPECT(totals.reserved == 0 || totals.reserved == 50);
+      EXPECT(totals.spent + totals.reserved + totals.available == campaign.budget);
+      EXPECT(std::exchange(spent, totals.spent) <= totals.spent);
+
+      // No value is too low, so the threshold has no reason to fall.
+      int64_t latest = bidder.threshold();
+      EXPECT(std::exchange(threshold, latest) <= latest);
+    }
+  });
 
   // Where both notices came, the win is charged either way. The loss counts if it came first.
   EXPECT(bids == 30'000 && wins == 20'000 && losses >= 10'000 && losses <= 20'000);
@@ -546,36 +485,30 @@ static void test_threads_overrun_the_budget_with_late_wins() {
   pacer_Campaign campaign = flat_campaign();
   campaign.max_per_window = INT64_MAX;
   std::vector<JournalEntry> journal;
-  Bidder bidder(campaign, [&](const JournalEntry &entry) { journal.push_back(entry); });
+  Bidder bidder(campaign, save_to(journal));
 
   constexpr uint64_t thread_count = 8, lateness = 100;
   std::atomic<int64_t> bill = 0;
-  std::latch start(thread_count);
-  std::vector<std::thread> threads;
-  for (uint64_t i = 0; i < thread_count; i++) {
-    threads.emplace_back([&, i] {
-      start.arrive_and_wait();
-      for (uint64_t first = i * 1'000'000;; first += lateness) {
-        std::vector<JournalEntry> wins;
-        for (uint64_t auction = first; auction < first + lateness; auction++) {
-          pacer_Decision decision = bidder.offer(auction, 30, 99'999);
-          if (decision.kind != pacer_Decision_bid) continue;
-          EXPECT(bidder.record_loss(auction) == pacer_Receipt_accepted);
-          wins.push_back({JournalEntry::Kind::win, auction, decision.bid.amount});
-        }
-        if (wins.empty()) return;
-
-        for (const JournalEntry &win : wins) {
-          EXPECT(bidder.record_win(win.auction, win.money) == pacer_Receipt_accepted);
-          bill += win.money;
-          pacer_Totals totals = bidder.totals();
-          EXPECT(totals.spent + totals.reserved + totals.available == campaign.budget);
-          EXPECT(totals.overrun == 0 || totals.available == 0);
-        }
+  run_at_once(thread_count, [&](size_t i) {
+    for (uint64_t first = i * 1'000'000;; first += lateness) {
+      std::vector<JournalEntry> wins;
+      for (uint64_t auction = first; auction < first + lateness; auction++) {
+        pacer_Decision decision = bidder.offer(auction, 30, 99'999);
+        if (decision.kind != pacer_Decision_bid) continue;
+        EXPECT(bidder.record_loss(auction) == pacer_Receipt_accepted);
+        wins.push_back({JournalEntry::Kind::win, auction, decision.bid.amount});
       }
-    });
-  }
-  for (std::thread &thread : threads) thread.join();
+      if (wins.empty()) return;
+
+      for (const JournalEntry &win : wins) {
+        EXPECT(bidder.record_win(win.auction, win.money) == pacer_Receipt_accepted);
+        bill += win.money;
+        pacer_Totals totals = bidder.totals();
+        EXPECT(totals.spent + totals.reserved + totals.available == campaign.budget);
+        EXPECT(totals.overrun == 0 || totals.available == 0);
+      }
+    }
+  });
 
   // No more can be overrun than the wins that were still to come when the money ran out.
   int64_t overrun = bill - campaign.budget;
@@ -614,19 +547,18 @@ static void test_every_call_waits_for_a_change_to_be_journaled() {
     };
     Bidder bidder(flat_campaign(), slow_journal, {{JournalEntry::Kind::bid, 1, 30, 0}});
 
-    std::vector<std::thread> threads;
-    for (Call other : others) {
-      threads.emplace_back([&, other] {
+    // The last thread makes the change.
+    run_at_once(std::size(others) + 1, [&](size_t i) {
+      if (i < std::size(others)) {
         is_journaling.wait();
         started.count_down();
-        other(bidder);
+        others[i](bidder);
         finished++;
-      });
-    }
-
-    change(bidder);
-    EXPECT(is_journaling.try_wait());
-    for (std::thread &thread : threads) thread.join();
+      } else {
+        change(bidder);
+        EXPECT(is_journaling.try_wait());
+      }
+    });
   }
 }
 

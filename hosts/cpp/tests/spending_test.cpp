@@ -1,6 +1,6 @@
 // Tests that the budget gets used on real days of millions of offers, which need the built library.
 // A day that can be scaled down belongs in tests/spending.tests, under the same heading.
-#include "expect.hpp"
+#include "helpers.hpp"
 
 constexpr int64_t minute = 60'000, hour = 60 * minute, day = 24 * hour;
 

@@ -5,11 +5,9 @@
 #include <dlfcn.h>
 
 #include <atomic>
-#include <latch>
 #include <random>
-#include <thread>
 
-#include "expect.hpp"
+#include "helpers.hpp"
 #include "test_module.hpp"
 
 extern "C" const Module *library();
@@ -27,25 +25,9 @@ class Plugin {
   void *handle_;
 };
 
-static pacer_Campaign small_campaign() {
-  static int64_t traffic[] = {1};
-  return {.budget = 1000,
-          .max_bid = 600,
-          .max_per_window = 1000,
-          .window_ms = 100,
-          .starts_at_ms = 0,
-          .ends_at_ms = 1'000'000,
-          .traffic = {traffic, 1, 0},
-          .lead_ms = 1'000'000,
-          .starting_threshold = 1,
-          .expected_bids = 0,
-          .least_share = 0,
-          .starting_share = 0};
-}
-
 static void test_a_module_repeats_the_servers_offers_and_wins(const Module &other) {
   std::vector<JournalEntry> journal;
-  Bidder bidder(small_campaign(), [&](const JournalEntry &entry) { journal.push_back(entry); });
+  Bidder bidder(roomy_campaign(), save_to(journal));
   for (uint64_t auction = 1; auction <= 100; auction++) {
     EXPECT(is_bid(bidder.offer(auction, 5, 0), 5));
     EXPECT(bidder.record_win(auction, 5) == pacer_Receipt_accepted);
@@ -56,11 +38,11 @@ static void test_a_module_repeats_the_servers_offers_and_wins(const Module &othe
   }
 
   EXPECT(bidder.totals().spent == 500);
-  EXPECT(Bidder(small_campaign(), nullptr, journal).totals().spent == 500);
+  EXPECT(Bidder(roomy_campaign(), nullptr, journal).totals().spent == 500);
 }
 
 static void test_a_module_reports_the_servers_wins(const Module &other) {
-  Bidder bidder(small_campaign());
+  Bidder bidder(roomy_campaign());
   for (uint64_t auction = 1; auction <= 100; auction++) EXPECT(is_bid(bidder.offer(auction, 5, 0), 5));
   for (uint64_t auction = 1; auction <= 100; auction++) {
     EXPECT(other.record_win(bidder, auction, 5) == pacer_Receipt_accepted);
@@ -74,13 +56,12 @@ static void test_the_answers_dont_depend_on_who_calls(const std::vector<Module> 
   for (unsigned seed = 0; seed < 100; seed++) {
     std::mt19937 rng(seed);
     auto any_module = [&] { return modules[rng() % modules.size()]; };
-    pacer_Campaign campaign = small_campaign();
+    pacer_Campaign campaign = roomy_campaign();
     campaign.expected_bids = rng() % 3 * 100;
 
     std::vector<JournalEntry> journal;
-    auto save = [&](const JournalEntry &entry) { journal.push_back(entry); };
     for (int64_t now = 0; now < 100'000;) {
-      std::unique_ptr<Bidder> shared = any_module().make(campaign, save, journal);
+      std::unique_ptr<Bidder> shared = any_module().make(campaign, save_to(journal), journal);
       Bidder own(campaign, nullptr, journal);
       for (int call = 0; call < 250; call++, now += 100) {
         uint64_t auction = rng() % 150;
@@ -108,23 +89,17 @@ static void test_the_answers_dont_depend_on_who_calls(const std::vector<Module> 
 
 // Each module has a thread that offers every auction and reports every win.
 static void test_modules_bid_at_once(const std::vector<Module> &modules) {
-  pacer_Campaign campaign = small_campaign();
+  pacer_Campaign campaign = roomy_campaign();
   campaign.budget = campaign.max_per_window = 1'000'000;
   Bidder bidder(campaign);
 
   std::atomic<int> bids = 0, charges = 0;
-  std::latch start(modules.size());
-  std::vector<std::thread> threads;
-  for (const Module &caller : modules) {
-    threads.emplace_back([&, caller] {
-      start.arrive_and_wait();
-      for (uint64_t auction = 0; auction < 30'000; auction++) {
-        if (is_bid(caller.offer(bidder, auction, 5, 0), 5)) bids++;
-        if (caller.record_win(bidder, auction, 5) == pacer_Receipt_accepted) charges++;
-      }
-    });
-  }
-  for (std::thread &thread : threads) thread.join();
+  run_at_once(modules.size(), [&](size_t i) {
+    for (uint64_t auction = 0; auction < 30'000; auction++) {
+      if (is_bid(modules[i].offer(bidder, auction, 5, 0), 5)) bids++;
+      if (modules[i].record_win(bidder, auction, 5) == pacer_Receipt_accepted) charges++;
+    }
+  });
 
   EXPECT(bids == 30'000 && charges == 30'000 && bidder.totals().spent == 150'000);
 }
@@ -132,7 +107,7 @@ static void test_modules_bid_at_once(const std::vector<Module> &modules) {
 static void test_a_bidder_outlives_the_plugin_that_made_it(const char *plugin_path) {
   std::vector<JournalEntry> history;
   for (uint64_t auction = 1; auction <= 100; auction++) history.push_back({JournalEntry::Kind::bid, auction, 5});
-  std::unique_ptr<Bidder> bidder = Plugin(plugin_path).calls().make(small_campaign(), nullptr, history);
+  std::unique_ptr<Bidder> bidder = Plugin(plugin_path).calls().make(roomy_campaign(), nullptr, history);
   for (const JournalEntry &bid : history) EXPECT(bidder->record_win(bid.auction, 5) == pacer_Receipt_accepted);
 
   bidder.reset();
@@ -141,7 +116,7 @@ static void test_a_bidder_outlives_the_plugin_that_made_it(const char *plugin_pa
 
 #ifdef ONE_COPY
 static void test_a_bare_handle_is_shared(const Module &other) {
-  pacer_Campaign campaign = small_campaign();
+  pacer_Campaign campaign = roomy_campaign();
   pacer_Pacer pacer = pacer_Pacer_new(&campaign).ok;
   for (uint64_t auction = 1; auction <= 100; auction++) {
     EXPECT(is_bid(pacer_Pacer_offer(&pacer, auction, 5, 0), 5));
