@@ -5,7 +5,7 @@ set -eu
 out=dist/hosts
 stet build --lib c pacer.stet -o $out
 
-# bidder_test counts allocations, which takes pacer_rt.c.
+# memory_test counts allocations, which takes pacer_rt.c.
 cc -O2 -c $out/pacer_rt.c -o $out/pacer_rt.o
 
 compile_and_run() {
@@ -13,5 +13,7 @@ compile_and_run() {
   $out/program
 }
 
-compile_and_run hosts/cpp/tests/bidder_test.cpp $out/pacer_rt.o
+compile_and_run hosts/cpp/tests/bidder_test.cpp
+compile_and_run hosts/cpp/tests/threads_test.cpp
+compile_and_run hosts/cpp/tests/memory_test.cpp $out/pacer_rt.o
 compile_and_run hosts/cpp/tests/spending_test.cpp
