@@ -14,6 +14,8 @@ compile_and_run() {
 }
 
 compile_and_run hosts/cpp/tests/bidder_test.cpp
+compile_and_run hosts/cpp/tests/journal_test.cpp
+compile_and_run hosts/cpp/tests/restart_test.cpp
 compile_and_run hosts/cpp/tests/threads_test.cpp
 compile_and_run hosts/cpp/tests/memory_test.cpp $out/pacer_rt.o
 compile_and_run hosts/cpp/tests/spending_test.cpp
