@@ -1,7 +1,7 @@
 # Notes
 
 ## Open questions
-None.
+Should a Bidder also keep its journal function's plugin loaded? Today it only keeps the copy of the library that made its pacer, which may be the server's even if a plugin made the Bidder. If that plugin is then closed, the next write to its journal crashes. README.md tells servers not to close it.
 
 ## Rules that must always hold
 1. **Budget.** Money spent plus money reserved for unanswered bids never exceeds the current budget, to the unit. Only a late win, which is one after a reported loss, can cause an overrun, and no bid is placed while there is one.

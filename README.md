@@ -48,7 +48,7 @@ int main() {
 - **Use one pacer for each campaign and day,** and keep yesterday's until its last notices are in.
 - **Make `window_ms` and `lead_ms` several times the usual delay of a notice,** and the window's money many times `max_bid`. Unanswered bids count in full against both, so tight settings leave money unspent.
 - **Keep a journal if the server can restart,** since a new pacer starts with the whole budget. Bidder hands each change to a function of yours, which should save it before returning, and takes those entries back in its constructor. If your function throws, so does every later offer, notice and change of budget, until you make a new Bidder from what was saved.
-- **Any part of the process may call a Bidder,** including a shared library or a plugin that links libpacer.a for itself. Build them all with the same bidder.hpp and pacer.h. A plugin that makes a Bidder stays loaded until that Bidder is destroyed, even after `dlclose`. Before glibc 2.34, link with `-ldl`.
+- **Any part of the process may call a Bidder,** including a shared library or a plugin that links libpacer.a for itself. Build them all with the same bidder.hpp and pacer.h. A Bidder may outlive the plugin that made it, but don't `dlclose` a plugin while a Bidder has its journal function. Before glibc 2.34, link with `-ldl`.
 - **Each bid takes about 50 bytes** until the pacer is freed, and a pass takes none. A bid and its notice together took under 0.5 µs in a run of 50 million. Set `expected_bids`, or an offer will pause whenever the table grows (270 ms at ten million bids). Running out of memory aborts the process.
 
 **A bare `pacer_Pacer` from the C interface only works with the copy of the library that made it.** If two parts of a process each link libpacer.a and share one, neither finds the other's bids, so an auction can get two bids and be charged twice. Share a Bidder instead, or have every part link one libpacer.so and not the archive:

@@ -18,7 +18,7 @@ run_with() {
 }
 
 # These decide which of Bidder's functions each part has to itself, and which the loader merges.
-for options in -O2 "-O2 -rdynamic" "-O0 -fvisibility=hidden"; do
+for options in -O2 "-O2 -rdynamic" "-O0 -fvisibility=hidden -DHIDDEN_SYMBOLS"; do
   run_with $options -I$out $out/libpacer.a
 done
 

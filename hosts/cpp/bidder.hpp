@@ -37,7 +37,7 @@ class Bidder {
   // doesn't fit its day or its budget.
   explicit Bidder(const pacer_Campaign &campaign, Journal journal = nullptr,
                   const std::vector<JournalEntry> &history = {})
-      : pacer_(library_, campaign), journal_(std::move(journal)) {
+      : pacer_(campaign), journal_(std::move(journal)) {
     for (size_t i = 0; i < history.size(); i++) {
       if (!replay(history[i])) {
         throw std::invalid_argument("journal entry " + std::to_string(i) + " doesn't fit");
@@ -48,7 +48,7 @@ class Bidder {
   // A floor of 0 or less is no floor.
   pacer_Decision offer(uint64_t auction, int64_t value, int64_t now_ms, int64_t floor = 0) {
     std::unique_lock lock = lock_for_change();
-    pacer_Decision decision = library_.offer_with_floor(&pacer_.handle, auction, value, now_ms, floor);
+    pacer_Decision decision = pacer_.offer(auction, value, now_ms, floor);
     if (decision.kind == pacer_Decision_bid) {
       write({JournalEntry::Kind::bid, auction, decision.bid.amount, decision.bid.placed_at_ms});
     }
@@ -57,14 +57,14 @@ class Bidder {
 
   pacer_Receipt record_win(uint64_t auction, int64_t price) {
     std::unique_lock lock = lock_for_change();
-    pacer_Receipt receipt = library_.record_win(&pacer_.handle, auction, price);
+    pacer_Receipt receipt = pacer_.record_win(auction, price);
     if (receipt == pacer_Receipt_accepted) write({JournalEntry::Kind::win, auction, price});
     return receipt;
   }
 
   pacer_Receipt record_loss(uint64_t auction) {
     std::unique_lock lock = lock_for_change();
-    pacer_Receipt receipt = library_.record_loss(&pacer_.handle, auction);
+    pacer_Receipt receipt = pacer_.record_loss(auction);
     if (receipt == pacer_Receipt_accepted) write({JournalEntry::Kind::loss, auction});
     return receipt;
   }
@@ -73,83 +73,88 @@ class Bidder {
   // totals' `spent` plus `reserved`.
   [[nodiscard]] bool set_budget(int64_t budget) {
     std::unique_lock lock = lock_for_change();
-    bool is_taken = library_.set_budget(&pacer_.handle, budget);
+    bool is_taken = pacer_.set_budget(budget);
     if (is_taken) write({JournalEntry::Kind::budget, 0, budget});
     return is_taken;
   }
 
   int64_t budget() const {
     std::lock_guard lock(mutex_);
-    return library_.current_budget(&pacer_.handle);
+    return pacer_.budget();
   }
 
   pacer_Totals totals() const {
     std::lock_guard lock(mutex_);
-    return library_.totals(&pacer_.handle);
+    return pacer_.totals();
   }
 
   int64_t threshold() const {
     std::lock_guard lock(mutex_);
-    return library_.current_threshold(&pacer_.handle);
+    return pacer_.threshold();
   }
 
   // In ten-thousandths.
   int64_t share() const {
     std::lock_guard lock(mutex_);
-    return library_.current_share(&pacer_.handle);
+    return pacer_.share();
   }
 
  private:
-  // Each part of the process that links the archive has its own copy of the library, with its own
-  // hash seed, so only the copy that made a pacer can find its bids. A direct call to pacer.h would
-  // reach the caller's copy. Make every call through these pointers.
-  class Library {
+  // A pacer, together with the copy of the library that made it. Each part of the process that links
+  // the archive has its own copy, with its own hash seed, so no other could find the pacer's bids.
+  class OwnedPacer {
    public:
-    // If this copy is in a plugin, that has to stay loaded. The server itself gives no handle.
-    Library() {
+    explicit OwnedPacer(const pacer_Campaign &campaign) {
+      pacer_PacerOrBadCampaign made = make_(&campaign);
+      if (made.kind == pacer_PacerOrBadCampaign_failed) {
+        throw std::invalid_argument(describe(made.failed));
+      }
+      handle_ = made.ok;
+
+      // If this copy is in a plugin, that has to stay loaded. The server itself gives no handle.
       Dl_info module;
-      if (dladdr(reinterpret_cast<void *>(make), &module)) {
+      if (dladdr(reinterpret_cast<void *>(make_), &module)) {
         module_ = dlopen(module.dli_fname, RTLD_LAZY | RTLD_NOLOAD);
         if (!module_) dlerror();  // Don't leave an error for the server to find.
       }
     }
-    Library(const Library &) = delete;
-    Library &operator=(const Library &) = delete;
-    ~Library() {
+    OwnedPacer(const OwnedPacer &) = delete;
+    OwnedPacer &operator=(const OwnedPacer &) = delete;
+    ~OwnedPacer() {
+      drop_(&handle_);
       if (module_) dlclose(module_);
     }
 
-    decltype(&pacer_Pacer_new) make = pacer_Pacer_new;
-    decltype(&pacer_drop_Pacer) drop = pacer_drop_Pacer;
-    decltype(&pacer_Pacer_offer_with_floor) offer_with_floor = pacer_Pacer_offer_with_floor;
-    decltype(&pacer_Pacer_record_win) record_win = pacer_Pacer_record_win;
-    decltype(&pacer_Pacer_record_loss) record_loss = pacer_Pacer_record_loss;
-    decltype(&pacer_Pacer_set_budget) set_budget = pacer_Pacer_set_budget;
-    decltype(&pacer_Pacer_restore_bid) restore_bid = pacer_Pacer_restore_bid;
-    decltype(&pacer_Pacer_totals) totals = pacer_Pacer_totals;
-    decltype(&pacer_Pacer_current_budget) current_budget = pacer_Pacer_current_budget;
-    decltype(&pacer_Pacer_current_threshold) current_threshold = pacer_Pacer_current_threshold;
-    decltype(&pacer_Pacer_current_share) current_share = pacer_Pacer_current_share;
+    pacer_Decision offer(uint64_t auction, int64_t value, int64_t now_ms, int64_t floor) {
+      return offer_(&handle_, auction, value, now_ms, floor);
+    }
+    bool restore_bid(uint64_t auction, int64_t amount, int64_t placed_at_ms) {
+      return restore_bid_(&handle_, auction, amount, placed_at_ms);
+    }
+    pacer_Receipt record_win(uint64_t auction, int64_t price) { return record_win_(&handle_, auction, price); }
+    pacer_Receipt record_loss(uint64_t auction) { return record_loss_(&handle_, auction); }
+    bool set_budget(int64_t budget) { return set_budget_(&handle_, budget); }
+    pacer_Totals totals() const { return totals_(&handle_); }
+    int64_t budget() const { return budget_(&handle_); }
+    int64_t threshold() const { return threshold_(&handle_); }
+    int64_t share() const { return share_(&handle_); }
 
    private:
+    // Make every call through these, since a direct call to pacer.h would reach the caller's copy.
+    decltype(&pacer_Pacer_new) make_ = pacer_Pacer_new;
+    decltype(&pacer_drop_Pacer) drop_ = pacer_drop_Pacer;
+    decltype(&pacer_Pacer_offer_with_floor) offer_ = pacer_Pacer_offer_with_floor;
+    decltype(&pacer_Pacer_restore_bid) restore_bid_ = pacer_Pacer_restore_bid;
+    decltype(&pacer_Pacer_record_win) record_win_ = pacer_Pacer_record_win;
+    decltype(&pacer_Pacer_record_loss) record_loss_ = pacer_Pacer_record_loss;
+    decltype(&pacer_Pacer_set_budget) set_budget_ = pacer_Pacer_set_budget;
+    decltype(&pacer_Pacer_totals) totals_ = pacer_Pacer_totals;
+    decltype(&pacer_Pacer_current_budget) budget_ = pacer_Pacer_current_budget;
+    decltype(&pacer_Pacer_current_threshold) threshold_ = pacer_Pacer_current_threshold;
+    decltype(&pacer_Pacer_current_share) share_ = pacer_Pacer_current_share;
+
+    pacer_Pacer handle_;
     void *module_ = nullptr;
-  };
-
-  // As a member of its own, this is freed even if Bidder's constructor throws.
-  struct OwnedPacer {
-    OwnedPacer(const Library &maker, const pacer_Campaign &campaign) : library(maker) {
-      pacer_PacerOrBadCampaign made = library.make(&campaign);
-      if (made.kind == pacer_PacerOrBadCampaign_failed) {
-        throw std::invalid_argument(describe(made.failed));
-      }
-      handle = made.ok;
-    }
-    OwnedPacer(const OwnedPacer &) = delete;
-    OwnedPacer &operator=(const OwnedPacer &) = delete;
-    ~OwnedPacer() { library.drop(&handle); }
-
-    const Library &library;
-    pacer_Pacer handle;
   };
 
   static const char *describe(pacer_BadCampaign problem) {
@@ -167,16 +172,15 @@ class Bidder {
   }
 
   bool replay(const JournalEntry &entry) {
-    pacer_Pacer *pacer = &pacer_.handle;
     switch (entry.kind) {
       case JournalEntry::Kind::bid:
-        return library_.restore_bid(pacer, entry.auction, entry.money, entry.placed_at_ms);
+        return pacer_.restore_bid(entry.auction, entry.money, entry.placed_at_ms);
       case JournalEntry::Kind::win:
-        return library_.record_win(pacer, entry.auction, entry.money) == pacer_Receipt_accepted;
+        return pacer_.record_win(entry.auction, entry.money) == pacer_Receipt_accepted;
       case JournalEntry::Kind::loss:
-        return library_.record_loss(pacer, entry.auction) == pacer_Receipt_accepted;
+        return pacer_.record_loss(entry.auction) == pacer_Receipt_accepted;
       case JournalEntry::Kind::budget:
-        return library_.set_budget(pacer, entry.money);
+        return pacer_.set_budget(entry.money);
     }
     return false;
   }
@@ -184,19 +188,19 @@ class Bidder {
   // Once the journal may have missed a change, any answer could depend on what a restart won't know.
   std::unique_lock<std::mutex> lock_for_change() {
     std::unique_lock lock(mutex_);
-    if (!is_journaled_) throw std::runtime_error("the journal failed, so this Bidder has stopped");
+    if (has_failed_write_) throw std::runtime_error("the journal failed, so this Bidder has stopped");
     return lock;
   }
 
   void write(const JournalEntry &entry) {
-    is_journaled_ = false;
+    has_failed_write_ = true;  // It stays so if the journal throws.
     if (journal_) journal_(entry);
-    is_journaled_ = true;
+    has_failed_write_ = false;
   }
 
   mutable std::mutex mutex_;
-  Library library_;
   OwnedPacer pacer_;
+  // Its code may be in the plugin that pacer_ keeps loaded. So it comes later, to be destroyed first.
   Journal journal_;
-  bool is_journaled_ = true;
+  bool has_failed_write_ = false;
 };

@@ -1,7 +1,8 @@
 // Tests a Bidder that a server shares with a shared library and a plugin.
 //
 // Usage: modules_test PLUGIN
-// Define ONE_COPY if they all link the same libpacer.so.
+// Define ONE_COPY if they all link the same libpacer.so, and HIDDEN_SYMBOLS if each links the archive
+// and is built with -fvisibility=hidden.
 #include <dlfcn.h>
 
 #include <atomic>
@@ -114,6 +115,22 @@ static void test_a_bidder_outlives_the_plugin_that_made_it(const char *plugin_pa
   EXPECT(!dlopen(plugin_path, RTLD_NOW | RTLD_NOLOAD));
 }
 
+#ifdef HIDDEN_SYMBOLS
+// This would crash if the plugin were unloaded before its journal was destroyed. In other builds, the
+// plugin's pacer may come from another copy of the library, and then nothing keeps the plugin loaded.
+static void test_a_plugins_journal_lasts_as_long_as_its_bidder(const char *plugin_path) {
+  std::unique_ptr<Bidder> bidder;
+  {
+    Plugin plugin(plugin_path);
+    bidder = plugin.calls().make(roomy_campaign(), plugin.calls().make_journal(), {});
+  }
+  EXPECT(is_bid(bidder->offer(1, 5, 0), 5));
+
+  bidder.reset();
+  EXPECT(!dlopen(plugin_path, RTLD_NOW | RTLD_NOLOAD));
+}
+#endif
+
 #ifdef ONE_COPY
 static void test_a_bare_handle_is_shared(const Module &other) {
   pacer_Campaign campaign = roomy_campaign();
@@ -143,6 +160,9 @@ int main(int argc, char **argv) {
     test_modules_bid_at_once(modules);
   }
   test_a_bidder_outlives_the_plugin_that_made_it(plugin_path);
+#ifdef HIDDEN_SYMBOLS
+  test_a_plugins_journal_lasts_as_long_as_its_bidder(plugin_path);
+#endif
 #ifdef ONE_COPY
   test_a_bare_handle_is_shared(*library());
   test_a_bare_handle_is_shared(Plugin(plugin_path).calls());

@@ -8,6 +8,7 @@
 struct Module {
   std::unique_ptr<Bidder> (*make)(const pacer_Campaign &, Bidder::Journal, const std::vector<JournalEntry> &);
   void (*destroy)(std::unique_ptr<Bidder> &);
+  Bidder::Journal (*make_journal)();
   pacer_Decision (*offer)(Bidder &, uint64_t auction, int64_t value, int64_t now_ms);
   pacer_Receipt (*record_win)(Bidder &, uint64_t auction, int64_t price);
   pacer_Receipt (*record_loss)(Bidder &, uint64_t auction);
@@ -23,6 +24,7 @@ static const Module this_module = {
       return std::make_unique<Bidder>(campaign, journal, history);
     },
     [](std::unique_ptr<Bidder> &bidder) { bidder.reset(); },
+    []() -> Bidder::Journal { return [](const JournalEntry &) {}; },
     [](Bidder &bidder, auto... arguments) { return bidder.offer(arguments...); },
     [](Bidder &bidder, auto... arguments) { return bidder.record_win(arguments...); },
     [](Bidder &bidder, auto... arguments) { return bidder.record_loss(arguments...); },
