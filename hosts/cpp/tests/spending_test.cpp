@@ -1,5 +1,9 @@
 // Tests that the budget gets used on real days of millions of offers, which need the built library.
 // A day that can be scaled down belongs in tests/spending.tests, under the same heading.
+#include <algorithm>
+#include <cmath>
+#include <deque>
+
 #include "helpers.hpp"
 
 constexpr int64_t minute = 60'000, hour = 60 * minute, day = 24 * hour;
@@ -22,7 +26,7 @@ static pacer_Campaign usual_campaign() {
 
 static int64_t ordinary_value(int64_t index) { return 1 + index * 7919 % 10'000; }
 
-// Every bid wins at once, at its amount.
+// Every bid wins at once, and costs its amount, up to `max_price`.
 struct Market {
   explicit Market(const pacer_Campaign &campaign) : bidder(campaign) {}
 
@@ -31,7 +35,7 @@ struct Market {
     offers++;
     too_low += is_pass(decision, pacer_Pass_low_value);
     if (decision.kind != pacer_Decision_bid) return;
-    EXPECT(bidder.record_win(now, decision.bid.amount) == pacer_Receipt_accepted);
+    EXPECT(bidder.record_win(now, std::min(decision.bid.amount, max_price)) == pacer_Receipt_accepted);
   }
 
   void offer_ordinary(int64_t from, int64_t until) {
@@ -41,6 +45,7 @@ struct Market {
   int64_t percent_spent() const { return bidder.totals().spent * 100 / bidder.budget(); }
 
   Bidder bidder;
+  int64_t max_price = INT64_MAX;
   int64_t offers = 0, too_low = 0;
 };
 
@@ -120,6 +125,46 @@ static void test_passes_for_a_floor_between_spells(bool has_floors) {
   EXPECT(market.percent_spent() >= 99);
 }
 
+// Known shortfalls. README.md gives these figures, so change it too if the steering gets better.
+
+static bool has_spent_about(const Bidder &bidder, double percent) {
+  return std::abs(bidder.totals().spent * 100.0 / bidder.budget() - percent) < 0.5;
+}
+
+// One offer in each second is worth the whole budget, and only the rate caps its bid.
+static void test_bids_too_big_for_the_curve_shut_out_the_rest(int64_t rate, double percent) {
+  pacer_Campaign campaign = usual_campaign();
+  campaign.max_bid = INT64_MAX;
+  campaign.max_per_window = rate;
+  campaign.window_ms = hour;
+  Market market(campaign);
+  market.max_price = 10'000;
+  for (int64_t now = 0; now < day; now += 10) {
+    market.offer(now, now % 1000 == 0 ? campaign.budget : ordinary_value(now / 10));
+  }
+  EXPECT(has_spent_about(market.bidder, percent));
+}
+
+// A rival bids 60% of each value, a win costs that, and notices take two minutes.
+static void test_a_low_cap_can_keep_the_best_bids_from_winning(int64_t max_bid, double percent) {
+  pacer_Campaign campaign = usual_campaign();
+  campaign.max_bid = max_bid;
+  Bidder bidder(campaign);
+  std::deque<pacer_Bid> open;
+  for (int64_t now = 0; now < day || !open.empty(); now += 10) {
+    if (!open.empty() && open.front().placed_at_ms + 2 * minute <= now) {
+      int64_t auction = open.front().placed_at_ms, rival = ordinary_value(auction / 10) * 6 / 10;
+      EXPECT((open.front().amount >= rival ? bidder.record_win(auction, rival) : bidder.record_loss(auction)) ==
+             pacer_Receipt_accepted);
+      open.pop_front();
+    }
+
+    pacer_Decision decision = bidder.offer(now, ordinary_value(now / 10), now);
+    if (decision.kind == pacer_Decision_bid) open.push_back(decision.bid);
+  }
+  EXPECT(has_spent_about(bidder, percent));
+}
+
 int main() {
   test_a_flat_price_under_a_short_window(15'000, /*has_outage=*/false);
   test_a_flat_price_under_a_short_window(12'000, /*has_outage=*/false);
@@ -131,5 +176,9 @@ int main() {
   test_an_outage_is_made_up_by_closing_time();
   test_passes_for_a_floor_between_spells(true);
   test_passes_for_a_floor_between_spells(false);
+  test_bids_too_big_for_the_curve_shut_out_the_rest(100'000'000, /*percent=*/96);
+  test_bids_too_big_for_the_curve_shut_out_the_rest(1'000'000'000, /*percent=*/2.6);
+  test_a_low_cap_can_keep_the_best_bids_from_winning(20'000, /*percent=*/99.9);
+  test_a_low_cap_can_keep_the_best_bids_from_winning(2'000, /*percent=*/88);
   std::puts("spending_test: passed");
 }
