@@ -17,7 +17,6 @@ Should a Bidder also keep its journal function's plugin loaded? Today it only ke
 ## Other rules
 
 ### Offers
-- The server gives each auction a 64-bit id that's unique within the day.
 - An offer outside the day, or for an auction that has had a bid, is passed, and its time is ignored.
 - Unless `least_share` and `starting_share` are both 0, they need 1 ≤ `least_share` ≤ `starting_share` ≤ 10,000, or the campaign is refused as `share`, after every other reason.
 - The value's share is the value times the share over 10,000, rounded down. The threshold is compared with the full value.

@@ -19,3 +19,8 @@ compile_and_run hosts/cpp/tests/restart_test.cpp
 compile_and_run hosts/cpp/tests/threads_test.cpp
 compile_and_run hosts/cpp/tests/memory_test.cpp $out/pacer_rt.o
 compile_and_run hosts/cpp/tests/spending_test.cpp
+
+# README.md's example is its first block of code.
+awk '/^```/ { fences++; next } fences == 1' README.md > $out/example.cpp
+compile_and_run $out/example.cpp > $out/example.txt
+echo "spent 7500" | diff - $out/example.txt
