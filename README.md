@@ -60,15 +60,15 @@ To watch a whole $1,000 day with a two-hour outage, run the demo. Its options ar
     dist/demo
 
 ## Restart from a journal
-`Bidder(campaign, journal, history)` hands each bid, accepted notice and new budget to your function `journal`, which should save it before returning. After a restart, pass those entries as `history`. The threshold and the share begin again from their starting values.
+`Bidder(campaign, journal, history)` hands each bid, accepted notice and new budget to your function `journal`, which runs under the Bidder's lock and should save it before returning. After a restart, pass those entries as `history`. The threshold and the share begin again from their starting values.
 
 - **If your function throws,** so does every later offer, notice and change of budget, until you make a new Bidder from what was saved. A bid that it saved before it threw is never sent, but stays reserved after the restart, until you report its loss.
 - **Restart with the budget that the day began with, and change it by `set_budget`.** A restart under another budget isn't journaled. If you spend under a higher one, the next restart under the first can be refused. A lower one is silently undone by any journaled change, even one that set the same budget again.
-- **Another budget can also be refused at once.** A lower one is if any journaled bid, even a lost one, wouldn't have fitted it. A higher one is if it makes a cut of a journaled top-up that left an overrun.
+- **Another budget can also be refused at once.** That happens to a lower one if any journaled bid, even a lost one, wouldn't have fitted it. It happens to one that's above a journaled top-up, if that top-up didn't cover the wins and the open bids.
 - **You may change the cap, the rate, the traffic, the shares or the lead,** but only new bids are held to them. Restored bids count in full, so offers are passed until the window and the curve have room.
 
 ## Change the budget
-At any time, `bidder.set_budget(1'200'000'000)` gives the whole day $1,200. The curve becomes the one that the day would have had with that budget from the start, which takes 0.2 µs for 24 slots of traffic and 0.5 ms for 86,400. A top-up first pays off any overrun, and is then made up like an outage, under the same rate. If a cut leaves spending too far ahead, offers are passed until the curve catches up.
+At any time, `bidder.set_budget(1'200'000'000)` gives the whole day $1,200. The curve becomes the one that the day would have had with that budget from the start, which takes 0.2 µs for 24 slots of traffic and 0.5 ms for 86,400. A top-up first pays off any *overrun*, which is the cost of wins that the budget couldn't cover, and is then made up like an outage, under the same rate. If a cut leaves spending too far ahead, offers are passed until the curve catches up.
 
 **A budget that's less than `spent` plus `reserved` is refused,** since that money can't be called back. The call returns false, and the campaign goes on under its old budget. This cuts as far toward `wanted` as possible, while other threads bid:
 
@@ -111,7 +111,7 @@ Begin with a `least_share` near 8,000, and lower it day by day while the value w
 - **Catching up buys dearer wins.** With shares and a generous rate, the hurry after an outage can cost over 10% of the value. A lower rate spreads it out.
 - **A tight rate with a short window and a long lead can leave money unspent.** At 1.2 times the curve's pace, with an hour's lead and a window of 20 to 60 seconds, days spent 92% to 97%.
 - **Shared libraries and plugins may share a Bidder,** if they're all built with the same bidder.hpp and pacer.h. It may outlive the plugin that made it, but don't `dlclose` a plugin while a Bidder has its journal function.
-- **A bare `pacer_Pacer` only works with the copy of the library that made it.** If two parts of a process each link libpacer.a and share one, an auction can be charged twice. Share a Bidder instead, or have them all link the one libpacer.so from `stet release pacer.stet --lib c --shared -o dist/shared`.
+- **A bare `pacer_Pacer` only works with the copy of the library that made it.** If two parts of a process each link libpacer.a and share one, an auction can be charged twice. Share a Bidder instead, or build the library with `--shared` and have every part link that one libpacer.so.
 
 ## What's proved
 These hold for any calls, with any numbers. The *bill* is the sum of the accepted wins' prices.
@@ -134,7 +134,7 @@ These hold for any calls, with any numbers. The *bill* is the sum of the accepte
 - No new bid takes the bill plus `reserved` past what the curve has due `lead_ms` later.
 
 **Pacing**
-- The curve always has due the budget's part for the traffic expected so far, or less than two units under it. It never falls under one budget, and if the last slot expects traffic, the whole budget isn't due until the day ends.
+- The curve always has due the budget's part for the traffic expected so far, or less than two units under it. What's due only falls if the budget is changed. If the last slot expects traffic, the whole budget isn't due until the day ends, though bids can use it up a lead sooner.
 - The share stays from `least_share` to 10,000, and is always 10,000 in a campaign without shares.
 - The threshold and the share only move at a *review*, each by at most a sixteenth and a unit. Only an offer brings on a review, and there are at most 180 in any `lead_ms`.
 - While the bill plus `reserved` is further behind than the money that's due in the next `lead_ms`, a review doesn't lower the share. It only raises the threshold if it judges that a limit held bids back.
@@ -145,9 +145,9 @@ These hold for any calls, with any numbers. The *bill* is the sum of the accepte
 - Nothing overflows or panics, unless memory runs out. A notice never allocates.
 
 ## What's only tested
-**No proof says that the budget gets spent,** or that a review judges the pace, the limits and the cost of open bids well. Simulated days with enough traffic show the following.
+**No proof says that the budget gets spent,** or that a review judges the pace, the limits and the cost of open bids well. Simulated days with enough traffic and room in the rate show the following.
 - With notices up to a minute late, spending is within 0.5% of the budget from the curve at every hour, and it makes up a three-hour outage. With shares or late wins, it's within 1%.
-- With prompt notices, at most 1% is left unspent despite bursts, bids that are too big for a window, a flat price under a window no longer than the time between reviews, or an outage or a top-up near closing time. That doesn't hold if bids are too big for the curve.
+- With prompt notices, and ordinary traffic that could spend the budget twice over, at most 1% is left unspent. That's despite bursts that fill up to a quarter of the windows, bids that are too big for a window, a flat price under a window no longer than the time between reviews, or an outage or a top-up near closing time. It doesn't hold if bids are too big for the curve.
 - Spells of 30 seconds to 5 minutes, with silences of up to 20 minutes and prompt notices, spend at least 97%.
 - On the demo's day without its outage, a `least_share` of 1,000 wins at least 25% more value at second price, and 50% more at first. After a change to $1,200 or $800 at noon, spending is within $10 of the new curve from 14:00.
 
